@@ -1,0 +1,72 @@
+// The words, numbers and errors that programs and test files have in common.
+import scan
+
+pub data SyntaxError { line: Int, message: Text }
+
+const digits = ascii_set("0123456789")
+const name_bytes = ascii_set_where(c => c is 'a'..='z' | 'A'..='Z' | '0'..='9' | '_')
+
+// One line of a file, which is consumed from left to right.
+pub type Line { pub readonly number: Int, scanner: scan.Scanner }
+
+// Calls `handle` for each line that has more than spaces and a comment, and fails if it leaves
+// part of one unread.
+pub fn each_line(source: Str, handle: fn(edit Line) fails SyntaxError) {
+  for index, text in source.trim_prefix("\u{feff}").lines() {
+    var line = Line { number: index + 1, scanner: scan.new(text, scan.Comments { line: "#" }) }
+    if line.is_finished() { continue }
+    handle(edit line)
+    if not line.is_finished() { fail line.error("expected the end of the line") }
+  }
+}
+
+pub fn Line.error(self, message: Str) -> SyntaxError { SyntaxError { line: @number, message } }
+
+// Returns the whole line, without its indentation and its comment.
+pub fn Line.text(self) -> Text { @scanner.text.cut('#').0.trim() }
+
+pub fn Line.is_finished(edit self) -> Bool { @scanner.skip_to_token() is none }
+
+pub fn Line.eat(edit self, symbol: Str) -> Bool { @scanner.eat_token(symbol) }
+
+pub fn Line.eat_keyword(edit self, keyword: Str) -> Bool {
+  @scanner.eat_keyword(keyword, name_bytes)
+}
+
+pub fn Line.skip(edit self, symbol: Str) {
+  if not @eat(symbol) { fail @error("expected '{symbol}'") }
+}
+
+pub fn Line.is_at_integer(edit self) -> Bool {
+  @scanner.skip_to_token() is some(byte) and (byte == '-' or byte.is_digit())
+}
+
+pub fn Line.integer(edit self) -> Int {
+  _ = @scanner.skip_to_token()
+  start = @scanner.offset()
+  _ = @scanner.eat("-")
+  word = @scanner.eat_while(name_bytes)
+  if word.is_empty() or word.skip(0, digits) < word.size { fail @error("expected a number") }
+  @scanner.text_since(start).to_int() else fail @error("the number doesn't fit in 64 bits")
+}
+
+pub fn Line.name(edit self) -> Text {
+  name = @scanner.eat_word(name_bytes)
+  if name.is_empty() or name[0].is_digit() { fail @error("expected a name") }
+  if name is "global" | "routine" | "entry" | "end" | "if" | "goto" | "return" {
+    fail @error("'{name}' can't be a name")
+  }
+
+  name
+}
+
+// Reads the rest of a list such as `(a, b)`, whose opening parenthesis has been consumed.
+pub fn Line.items<T>(edit self, item: fn(edit Line) -> T fails SyntaxError) -> List<T> {
+  var items = List<T>()
+  while not @eat(")") {
+    if not items.is_empty() and not @eat(",") { fail @error("expected ',' or ')'") }
+    items.push(item(edit self))
+  }
+
+  items
+}
