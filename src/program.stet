@@ -68,6 +68,12 @@ pub data Routine {
   first_assignment: AssignmentId,
 }
 
+// Says what's wrong with passing it this many arguments, if anything is.
+pub fn Routine.argument_problem(self, count: Int) -> Text? {
+  if count == @parameter_count { return none }
+  "{@name} takes {Int(@parameter_count).with_noun("argument", "arguments")}, not {count}"
+}
+
 pub data Program {
   code: List<Instruction> = [],
   origins: List<Origin> = [],  // There's one for each instruction.

@@ -1,0 +1,276 @@
+// Turns source text into a Program. README.md describes the language.
+import ./program {
+  Address, AssignmentId, Comparison, Instruction, Operand, Operator, Origin, Program, Routine,
+  RoutineId, Site, Target, Variable, VariableId,
+}
+import ./syntax { Line, SyntaxError }
+
+// A jump or a call, which names something that may come later in the source.
+data Reference { address: Address, name: Text }
+
+type Assembler {
+  program: Program = Program {},
+  globals: Map<Text, VariableId> = Map(),
+  calls: List<Reference> = [],
+
+  // These describe the routine that's being read.
+  routine: RoutineId? = none,
+  locals: Map<Text, VariableId> = Map(),
+  labels: Map<Text, Address> = Map(),
+  jumps: List<Reference> = [],
+}
+
+pub fn assemble(source: Str) -> Program {
+  require source.size <= program.max_source_bytes
+
+  var assembler = Assembler {}
+  syntax.each_line(source, (edit line) => {
+    if assembler.routine is some(routine) {
+      assembler.statement(edit line, routine)
+    } else {
+      assembler.declaration(edit line)
+    }
+  })
+
+  if assembler.routine is some(id) {
+    routine = assembler.program.routines[id]
+    fail assembler.error_at(routine.start, "{routine.name} has no 'end'")
+  }
+
+  if not assembler.program.routines.any(routine => routine.is_entry) {
+    fail SyntaxError { line: 1, message: "the program has no entry for a test to call" }
+  }
+
+  assembler.resolve_calls()
+  take assembler.program
+}
+
+fn Assembler.declaration(edit self, edit line: Line) {
+  if line.eat_keyword("global") {
+    @global(edit line)
+  } else if line.eat_keyword("routine") {
+    @begin_routine(edit line, is_entry: false)
+  } else if line.eat_keyword("entry") {
+    @begin_routine(edit line, is_entry: true)
+  } else {
+    fail line.error("expected 'global', 'routine' or 'entry'")
+  }
+}
+
+fn Assembler.global(edit self, edit line: Line) {
+  if not @program.routines.is_empty() { fail line.error("globals come before the first routine") }
+  name = line.name()
+  if @globals.has(name) { fail line.error("there's already a variable called {name}") }
+  line.skip("=")
+  value = line.integer()
+
+  @globals[name] = @new_variable(name)
+  @program.global_count += 1
+  @emit(line, :move(@target(name), :number(value)))
+}
+
+fn Assembler.begin_routine(edit self, edit line: Line, is_entry: Bool) {
+  if @program.routines.is_empty() { @emit(line, :test) }
+  name = line.name()
+  if @program.routine_ids.has(name) { fail line.error("there's already a routine called {name}") }
+  line.skip("(")
+  parameters = line.items((edit rest) => rest.name())
+
+  id = RoutineId(@program.routines.size)
+  @routine = id
+  @program.routine_ids[name] = id
+  @program.routines.push(Routine {
+    name,
+    is_entry,
+    start: @next_address(),
+    end: @next_address(),  // `end_routine` sets this and `local_count`.
+    parameter_count: u32(parameters.size),
+    first_local: VariableId(@program.variables.size),
+    local_count: 0,
+    first_assignment: AssignmentId(@program.assignments.size),
+  })
+
+  for parameter in parameters {
+    if @globals.has(parameter) or @locals.has(parameter) {
+      fail line.error("there's already a variable called {parameter}")
+    }
+
+    _ = @target(parameter)
+  }
+
+  @emit(line, :enter(id))
+}
+
+fn Assembler.end_routine(edit self, id: RoutineId) {
+  for jump in @jumps {
+    address = @labels.get(jump.name)
+      else fail @error_at(jump.address, "this routine has no label called {jump.name}")
+    match edit @program.code[jump.address] {
+      :jump(to) | :branch(_, _, _, to) => to = address
+      else => panic("only a jump or a branch names a label")
+    }
+  }
+
+  for name, local in @locals {
+    variable = @program.variables[local]
+    if variable.assignments.is_empty() {
+      fail @error_at(@program.reads[variable.reads[0]].address, "{name} is never assigned")
+    }
+  }
+
+  @program.routines[id].end = @next_address()
+  @program.routines[id].local_count = u32(@locals.size)
+  @routine = none
+  @locals = Map()
+  @labels = Map()
+  @jumps.clear()
+}
+
+fn Assembler.resolve_calls(edit self) {
+  for call in @calls {
+    id = @program.routine_ids.get(call.name)
+      else fail @error_at(call.address, "there's no routine called {call.name}")
+    :call(_, arguments) = @program.code[call.address] else panic("only a call names a routine")
+    if @program.routines[id].argument_problem(arguments.size) is some(problem) {
+      fail @error_at(call.address, problem)
+    }
+
+    @program.code[call.address] = :call(id, arguments)
+  }
+}
+
+fn Assembler.statement(edit self, edit line: Line, routine: RoutineId) {
+  if line.eat_keyword("end") {
+    @emit(line, :leave(:number(0)))
+    @end_routine(routine)
+  } else if line.eat_keyword("return") {
+    value: Operand = if line.is_finished() { :number(0) } else { @operand(edit line) }
+    @emit(line, :leave(value))
+  } else if line.eat_keyword("goto") {
+    @emit(line, :jump(@label(edit line)))
+  } else if line.eat_keyword("if") {
+    @branch(edit line)
+  } else if line.eat_keyword("routine") or line.eat_keyword("entry") {
+    fail line.error("expected 'end' before the next routine")
+  } else {
+    name = line.name()
+    if line.eat(":") {
+      if @labels.has(name) { fail line.error("there's already a label called {name}") }
+      @labels[name] = @next_address()
+    } else if line.eat("(") {
+      @call(edit line, name)
+    } else {
+      line.skip("=")
+      @assignment(edit line, name)
+    }
+  }
+}
+
+fn Assembler.branch(edit self, edit line: Line) {
+  left = @operand(edit line)
+  comparison = eat_comparison(edit line) else fail line.error("expected a comparison")
+  right = @operand(edit line)
+  if not line.eat_keyword("goto") { fail line.error("expected 'goto'") }
+  @emit(line, :branch(left, comparison, right, @label(edit line)))
+}
+
+fn Assembler.assignment(edit self, edit line: Line, assigned: Str) {
+  left: Operand = if line.is_at_integer() {
+    :number(line.integer())
+  } else {
+    name = line.name()
+    if line.eat("(") {
+      @call(edit line, name)
+      @emit(line, :receive(@target(assigned)))
+      return
+    }
+
+    @read(name)
+  }
+
+  if eat_operator(edit line) is some(operator) {
+    right = @operand(edit line)
+    @emit(line, :compute(@target(assigned), left, operator, right))
+  } else {
+    @emit(line, :move(@target(assigned), left))
+  }
+}
+
+fn Assembler.call(edit self, edit line: Line, name: Str) {
+  arguments = line.items((edit rest) => @operand(edit rest))
+  @calls.push(Reference { address: @next_address(), name })
+  @emit(line, :call(0, arguments))  // `resolve_calls` fills in the routine.
+}
+
+// Reads the name of a label, and returns a placeholder that `end_routine` replaces.
+fn Assembler.label(edit self, edit line: Line) -> Address {
+  @jumps.push(Reference { address: @next_address(), name: line.name() })
+  0
+}
+
+fn Assembler.operand(edit self, edit line: Line) -> Operand {
+  if line.is_at_integer() { :number(line.integer()) } else { @read(line.name()) }
+}
+
+// Notes that the next instruction reads this variable.
+fn Assembler.read(edit self, name: Str) -> Operand {
+  variable = @variable(name)
+  site = Site { address: @next_address(), variable }
+  if @program.variables[variable].reads.last() is some(read) and @program.reads[read] == site {
+    return :variable(variable, read)
+  }
+
+  new_read = u32(@program.reads.size)
+  @program.reads.push(site)
+  @program.variables[variable].reads.push(new_read)
+  :variable(variable, new_read)
+}
+
+// Notes that the next instruction assigns this variable.
+fn Assembler.target(edit self, name: Str) -> Target {
+  variable = @variable(name)
+  assignment = AssignmentId(@program.assignments.size)
+  @program.assignments.push(Site { address: @next_address(), variable })
+  @program.variables[variable].assignments.push(assignment)
+  Target { variable, assignment }
+}
+
+// Any name that isn't a global's is a local's.
+fn Assembler.variable(edit self, name: Str) -> VariableId {
+  if (@locals.get(name) else @globals.get(name)) is some(known) { return known }
+  local = @new_variable(name)
+  @locals[name] = local
+  local
+}
+
+fn Assembler.new_variable(edit self, name: Str) -> VariableId {
+  @program.variables.push(Variable { name })
+  VariableId(@program.variables.size - 1)
+}
+
+fn Assembler.next_address(self) -> Address { Address(@program.code.size) }
+
+fn Assembler.emit(edit self, line: Line, take instruction: Instruction) {
+  @program.code.push(instruction)
+  @program.origins.push(Origin { line: line.number, text: line.text(), routine: @routine })
+}
+
+fn Assembler.error_at(self, address: Address, message: Str) -> SyntaxError {
+  SyntaxError { line: @program.origins[address].line, message }
+}
+
+fn eat_operator(edit line: Line) -> Operator? {
+  for operator in Operator.all {
+    if line.eat(operator.symbol) { return operator }
+  }
+
+  none
+}
+
+fn eat_comparison(edit line: Line) -> Comparison? {
+  for comparison in Comparison.all {
+    if line.eat(comparison.symbol) { return comparison }
+  }
+
+  none
+}
