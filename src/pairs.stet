@@ -1,0 +1,31 @@
+// The table of every assignment and each read that it can reach. A pair's position in the table is
+// the number of its coverage bit.
+import ./program { AssignmentId, Program, ReadId }
+import ./search { Search }
+
+pub data Pair { assignment: AssignmentId, read: ReadId }
+
+pub data Row { start: Size, end: Size } where start <= end
+
+pub data Pairs {
+  all: List<Pair>,  // They're in order of variable, then assignment, then read.
+  rows: List<Row>,  // This says where each assignment's pairs are.
+}
+
+pub fn Pairs.new(program: Program, edit search: Search) -> Pairs {
+  var pairs = Pairs {
+    all: [],
+    rows: List.filled(program.assignments.size, Row { start: 0, end: 0 }),
+  }
+
+  for variable in program.variables {
+    for assignment in variable.assignments {
+      start = pairs.all.size
+      search.from(assignment, read => pairs.all.push(Pair { assignment, read }))
+      pairs.all[start..].sort_by_int(pair => pair.read)
+      pairs.rows[assignment] = Row { start, end: pairs.all.size }
+    }
+  }
+
+  pairs
+}

@@ -1,0 +1,59 @@
+import ./assembler
+import ./flow { Flow }
+
+// Returns the pairs as "x 2>5", by their lines. Semicolons separate the source's lines.
+fn pairs_of(source: Str) -> Text {
+  assembled = assembler.assemble(source.replace(";", "\n"))
+  graph = Flow.new(assembled)
+  var finder = Search.new(assembled, graph)
+  described = Pairs.new(assembled, edit finder).all.map(pair => {
+    from = assembled.assignments[pair.assignment]
+    to = assembled.reads[pair.read]
+    name = assembled.variables[from.variable].name
+    "{name} {assembled.origins[from.address].line}>{assembled.origins[to.address].line}"
+  })
+
+  described.join(", ")
+}
+
+test "a later assignment hides an earlier one, unless it can be skipped" {
+  expect pairs_of("entry f(x); x = 1; return x; end") == "x 2>3"
+  expect pairs_of("entry f(x); if x < 0 goto a; x = 1; a:; return x; end") == "x 1>2, x 1>5, x 3>5"
+}
+
+test "an assignment in a loop reaches its own read" {
+  expect pairs_of("entry f(i); a:; i = i + i; if 0 < 1 goto a; end") == "i 1>3, i 3>3"
+}
+
+test "a local's value doesn't reach into another call of its routine, or come out of one" {
+  expect pairs_of("entry f(); if 0 < 1 goto a; x = 1; f(); return x; a:; x = 2; end") == "x 3>5"
+  expect pairs_of("entry f(); y = x; x = 1; f(); end") == ""
+}
+
+test "a global's value goes from one entry to the next" {
+  expect pairs_of("global g = 0; entry set(); g = 1; end; entry get(); return g; end")
+    == "g 1>6, g 3>6"
+}
+
+test "a routine that always assigns a global hides its value" {
+  expect pairs_of("global g = 0; entry f(); g = 1; set(); return g; end; routine set(); g = 2; end")
+    == "g 8>5"
+}
+
+test "a global that takes a call's result keeps its old value during the call" {
+  expect pairs_of("global g = 0; entry f(); g = get(); end; routine get(); return g; end")
+    == "g 1>6, g 3>6"
+}
+
+test "a call returns only to its own caller" {
+  expect pairs_of(
+    "global g = 0; entry f(); g = 1; get(); g = 2; get(); return g; end; routine get(); x = g; end"
+  ) == "g 3>10, g 5>7, g 5>10"
+}
+
+test "code that no test can get to has no pairs" {
+  expect pairs_of("entry f(x); return; return x; end; routine unused(y); return y; end") == ""
+  expect pairs_of(
+    "global g = 0; entry f(); set(); end; routine set(); g = 1; end; routine no(); set(); x = g; end"
+  ) == ""
+}
