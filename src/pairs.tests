@@ -1,19 +1,32 @@
+import random
 import ./assembler
 import ./flow { Flow }
+import ./plain_pairs { LinePair }
+import ./sketch
 
-// Returns the pairs as "x 2>5", by their lines. Semicolons separate the source's lines.
-fn pairs_of(source: Str) -> Text {
-  assembled = assembler.assemble(source.replace(";", "\n"))
+fn line_pairs(source: Str) -> List<LinePair> {
+  assembled = assembler.assemble(source)
   graph = Flow.new(assembled)
   var finder = Search.new(assembled, graph)
-  described = Pairs.new(assembled, edit finder).all.map(pair => {
+  Pairs.new(assembled, edit finder).all.map(pair => {
     from = assembled.assignments[pair.assignment]
     to = assembled.reads[pair.read]
     name = assembled.variables[from.variable].name
-    "{name} {assembled.origins[from.address].line}>{assembled.origins[to.address].line}"
+    (name, assembled.origins[from.address].line, assembled.origins[to.address].line)
   })
+}
 
-  described.join(", ")
+test "the pairs of a random program are exactly the model's" (seed: u64) {
+  var rng = random.new(seed)
+  for _ in 0..10 {
+    statements = sketch.generate(edit rng)
+    expect line_pairs(sketch.source(statements)).sorted() == plain_pairs.all(statements)
+  }
+}
+
+// Returns the pairs as "x 2>5", by their lines. Semicolons separate the source's lines.
+fn pairs_of(source: Str) -> Text {
+  line_pairs(source.replace(";", "\n")).map(((name, from, to)) => "{name} {from}>{to}").join(", ")
 }
 
 test "a later assignment hides an earlier one, unless it can be skipped" {

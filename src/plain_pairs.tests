@@ -1,0 +1,71 @@
+// A slow model of which pairs exist. It doesn't search from each assignment as the real code does.
+// It runs the whole program from a test's start, keeping only one variable's last writer and taking
+// every branch both ways, until nothing new turns up.
+import ./sketch { Statement, line_of }
+
+// The variable's name, the assignment's line and the read's line.
+pub type LinePair = (Text, Int, Int)
+
+const nobody = -1
+
+// A call of the routine at `header`, begun when `first_writer` had written last, can get to the
+// statement `at` when `writer` has.
+data Fact { header: Int, first_writer: Int, at: Int, writer: Int }
+
+pub fn all(statements: [Statement]) -> List<LinePair> {
+  var pairs = Set<LinePair>()
+  for name in sketch.globals + sketch.locals {
+    for fact in facts_about(statements, name) {
+      if fact.writer != nobody and statements[fact.at].reads(name) {
+        pairs.add((name, line_of(fact.writer), line_of(fact.at)))
+      }
+    }
+  }
+
+  pairs.keys().sorted()
+}
+
+fn facts_about(statements: [Statement], name: Text) -> Set<Fact> {
+  is_global = sketch.globals.has(name)
+  var facts = Set<Fact>()
+  var between_calls = Set.of([sketch.globals.find(name) else nobody])
+  loop {
+    size_before = facts.size + between_calls.size
+    known = facts.keys()
+    returns = known.filter(fact => statements[fact.at] is :give(_) | :end)
+    for header, statement in statements {
+      if statement is not :header(true, _) { continue }
+      for writer in between_calls.keys() {
+        facts.add(Fact { header, first_writer: writer, at: header, writer })
+        for done in returns {
+          if is_global and (done.header, done.first_writer) == (header, writer) {
+            between_calls.add(done.writer)
+          }
+        }
+      }
+    }
+
+    for fact in known {
+      statement = statements[fact.at]
+      next = Fact { ..fact, at: fact.at + 1 }
+      match statement {
+        :give(_) | :end => {}
+        :goto(to) => facts.add(Fact { ..fact, at: to })
+        :branch(_, _, _, to) => facts.extend([next, Fact { ..fact, at: to }])
+        :call(_, header, _) => {
+          passed = if is_global { fact.writer } else { nobody }
+          facts.add(Fact { header, first_writer: passed, at: header, writer: passed })
+          for done in returns {
+            if (done.header, done.first_writer) != (header, passed) { continue }
+            kept = if is_global { done.writer } else { fact.writer }
+            facts.add(Fact { ..next, writer: if statement.assigns(name) { fact.at } else { kept } })
+          }
+        }
+        else =>
+          facts.add(if statement.assigns(name) { Fact { ..next, writer: fact.at } } else { next })
+      }
+    }
+
+    if facts.size + between_calls.size == size_before { return facts }
+  }
+}
