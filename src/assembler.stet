@@ -130,12 +130,13 @@ fn Assembler.resolve_calls(edit self) {
   for call in @calls {
     id = @program.routine_ids.get(call.name)
       else fail @error_at(call.address, "there's no routine called {call.name}")
-    :call(_, arguments) = @program.code[call.address] else panic("only a call names a routine")
+    :call(routine, arguments) =
+      edit @program.code[call.address] else panic("only a call names a routine")
     if @program.routines[id].argument_problem(arguments.size) is some(problem) {
       fail @error_at(call.address, problem)
     }
 
-    @program.code[call.address] = :call(id, arguments)
+    routine = id
   }
 }
 

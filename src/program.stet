@@ -10,8 +10,8 @@ pub type VariableId = u32    // The globals come first, and then each routine's 
 pub type AssignmentId = u32  // This is the number that a variable keeps of its last writer.
 pub type ReadId = u32
 
-// Nothing that's numbered takes less than two bytes of source, so in a source of this size each
-// number is below 2^31. That leaves the largest u32s free to mean "nothing".
+// Everything that's numbered takes at least two bytes of source, so up to this size all fit in a
+// u32.
 pub const max_source_bytes = (1 << 32) - 1
 
 pub data Target { variable: VariableId, assignment: AssignmentId }
