@@ -29,3 +29,12 @@ pub fn Pairs.new(program: Program, edit search: Search) -> Pairs {
 
   pairs
 }
+
+// Returns the position of a pair.
+pub fn Pairs.find(self, pair: Pair) -> Size? {
+  claim if result is some(at) { at < @all.size and @all[at] == pair }
+
+  row = @rows[pair.assignment]
+  at = row.start + @all[row.start..row.end].partition_point(other => other.read < pair.read)
+  if at < row.end and @all[at] == pair { at } else { none }
+}

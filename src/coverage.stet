@@ -1,0 +1,52 @@
+// The pairs that the tests have exercised, as one bit for each.
+import bitset { BitSet }
+import ./pairs { Pair, Pairs }
+import ./program { AssignmentId, ReadId }
+
+// The pair that a read last exercised. Most reads get their value from the same assignment as the
+// time before, and then there's nothing to look up.
+data Latest { assignment: AssignmentId, bit: Size }
+
+pub type Coverage { pub readonly pairs: read Pairs, bits: BitSet, latest: List<Latest?> }
+  claim every read, cached in @latest {
+    if cached is some(last) {
+      last.bit < @pairs.all.size
+        and @pairs.all[last.bit].assignment == last.assignment
+        and @pairs.all[last.bit].read == read
+        and @bits.has(last.bit)
+    }
+  }
+
+pub fn Coverage.new(pairs: Pairs, read_count: Size) -> Coverage {
+  claim result.pairs == pairs
+  claim every bit: Int { not result.is_covered(bit) }
+
+  Coverage { pairs, bits: BitSet.new(), latest: List.filled(read_count, none) }
+}
+
+// `bit` is the pair's position in the table.
+pub fn Coverage.is_covered(self, bit: Int) -> Bool { @bits.has(bit) }
+
+pub fn Coverage.covered_count(self) -> Size { @bits.count() }
+
+// Notes that a read received an assignment's value, and returns the pair's bit.
+pub inline fn Coverage.record(edit self, assignment: AssignmentId, read: ReadId) -> ignorable Size {
+  claim @pairs == old @pairs
+  claim result < @pairs.all.size and @pairs.all[result] == Pair { assignment, read }
+  claim every bit: Int {
+    @is_covered(bit) == ((old self).is_covered(bit) or bit == result)
+  }
+
+  // No other pair gets the credit, even one that has the same read or the same assignment.
+  claim every bit, pair in @pairs.all {
+    if pair.assignment != assignment or pair.read != read {
+      @is_covered(bit) == (old self).is_covered(bit)
+    }
+  }
+
+  if @latest[read] is some(last) and last.assignment == assignment { return last.bit }
+  bit = @pairs.find(Pair { assignment, read }) else panic("the search missed a pair")
+  @bits.add(bit)
+  @latest[read] = Latest { assignment, bit }
+  bit
+}
