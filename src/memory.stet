@@ -1,0 +1,94 @@
+// The machine's variables, each with the number of its last writer. They're in one stack: first the
+// globals, then the locals of each call that's waiting, and on top those of the running call.
+import ./program { Address, AssignmentId, Routine, Target, VariableId }
+
+pub data Cell { value: Int, writer: AssignmentId }
+
+// A call's locals are the cells from `start` on, the first of which holds `first_local`.
+pub data Frame { start: Size, first_local: VariableId }
+
+pub data Caller { frame: Frame, resume_at: Address }
+
+pub type Memory {
+  pub readonly cells: List<Cell?>,  // A local's is none until it's assigned.
+  pub readonly global_count: Size,
+  pub readonly frame: Frame,
+  pub readonly callers: List<Caller>,
+}
+
+pub fn Memory.new(global_count: u32) -> Memory {
+  claim result.cells.size == global_count and result.cells.all(cell => cell is none)
+  claim result.callers.is_empty()
+
+  Memory {
+    cells: List.filled(global_count, none),
+    global_count,
+    frame: Frame { start: global_count, first_local: global_count },
+    callers: [],
+  }
+}
+
+inline fn Memory.position(self, variable: VariableId) -> Int {
+  require variable < @global_count or variable >= @frame.first_local
+
+  if variable < @global_count { variable } else { @frame.start + variable - @frame.first_local }
+}
+
+pub inline fn Memory.get(self, variable: VariableId) -> Cell? {
+  // A call sees the globals and its own locals, and never a waiting call's.
+  claim if variable < @global_count {
+    result == @cells[variable]
+  } else {
+    variable >= @frame.first_local
+      and result == @cells[@frame.start + variable - @frame.first_local]
+  }
+
+  @cells[@position(variable)]
+}
+
+pub inline fn Memory.set(edit self, target: Target, value: Int) {
+  claim @get(target.variable) == Cell { value, writer: target.assignment }
+  claim @frame == old @frame and @callers == old @callers and @cells.size == old @cells.size
+  claim every at in 0..@cells.size {
+    if at != @position(target.variable) { @cells[at] == (old @cells)[at] }
+  }
+
+  // No waiting call's local changes, even if it has the same name in the same routine.
+  claim every at in @global_count..min(@frame.start, @cells.size) { @cells[at] == (old @cells)[at] }
+
+  @cells[@position(target.variable)] = Cell { value, writer: target.assignment }
+}
+
+// Starts a call, whose parameters hold the arguments, and whose other locals are unassigned.
+pub inline fn Memory.enter(edit self, routine: Routine, arguments: [Int], resume_at: Address) {
+  require arguments.size <= routine.local_count
+  claim @callers == old @callers + [Caller { frame: old @frame, resume_at }]
+  claim @frame == Frame { start: old @cells.size, first_local: routine.first_local }
+  claim @cells.size == @frame.start + routine.local_count and @cells[..@frame.start] == old @cells
+  claim every at in @frame.start + arguments.size..@cells.size { @cells[at] is none }
+  claim every i, value in arguments {
+    @cells[@frame.start + i] is some(cell)
+      and cell.value == value
+      and cell.writer == routine.first_assignment + i
+  }
+
+  @callers.push(Caller { frame: @frame, resume_at })
+  @frame = Frame { start: @cells.size, first_local: routine.first_local }
+  for i, value in arguments {
+    @cells.push(Cell { value, writer: AssignmentId(routine.first_assignment + i) })
+  }
+
+  @cells.grow_by(routine.local_count - arguments.size, none)
+}
+
+// Ends the running call, and returns the address at which its caller goes on.
+pub inline fn Memory.leave(edit self) -> Address {
+  require @frame.start <= @cells.size
+  claim old @callers == @callers + [Caller { frame: @frame, resume_at: result }]
+  claim @cells == (old @cells)[..old @frame.start]
+
+  caller = @callers.pop() else panic("only a routine returns, and something called it")
+  @cells.truncate(@frame.start)
+  @frame = caller.frame
+  caller.resume_at
+}
