@@ -60,6 +60,13 @@ pub fn Line.name(edit self) -> Text {
   name
 }
 
+pub fn Line.quoted(edit self) -> Text {
+  @skip("\"")
+  text = @scanner.eat_until('"')
+  @skip("\"")
+  text
+}
+
 // Reads the rest of a list such as `(a, b)`, whose opening parenthesis has been consumed.
 pub fn Line.items<T>(edit self, item: fn(edit Line) -> T fails SyntaxError) -> List<T> {
   var items = List<T>()
