@@ -1,0 +1,93 @@
+import ./assembler
+import ./flow { Flow }
+import ./pairs { Pairs }
+import ./search { Search }
+
+// The covered pairs are each a variable, its assignment's line and its read's line.
+data Outcome { problems: List<Text>, covered: List<(Text, Int, Int)> }
+
+fn outcome(source: Str, tests: Str, max_steps: Int? = none) -> Outcome {
+  assembled = assembler.assemble(source)
+  graph = Flow.new(assembled)
+  var finder = Search.new(assembled, graph)
+  table = Pairs.new(assembled, edit finder)
+  var seen = Coverage.new(table, assembled.reads.size)
+  var found = Outcome { problems: [], covered: [] }
+  for test in suite.parse(tests, assembled) {
+    run(assembled, test, max_steps, edit seen) catch failure {
+      found.problems.push(match failure.problem {
+        :wrong_result(actual, _) => "returned {actual}"
+        :stopped(:unassigned(id), at) =>
+          "{assembled.variables[id].name} at {assembled.origins[at].line}"
+        :stopped(fault, at) => "{fault} at {assembled.origins[at].line}"
+      })
+    }
+  }
+
+  for bit, pair in table.all {
+    if not seen.is_covered(bit) { continue }
+    from = assembled.assignments[pair.assignment]
+    to = assembled.reads[pair.read]
+    name = assembled.variables[from.variable].name
+    found.covered.push(
+      (name, assembled.origins[from.address].line, assembled.origins[to.address].line)
+    )
+  }
+
+  found.covered.sort()
+  found
+}
+
+// Runs one test, and returns its covered pairs as "x 2>5", and then its problem if it has one.
+// Semicolons separate the lines.
+fn summary(source: Str, calls: Str, max_steps: Int? = none) -> Text {
+  found = outcome(source.replace(";", "\n"), "test \"\"; {calls}".replace(";", "\n"), max_steps)
+  (found.covered.map(((name, from, to)) => "{name} {from}>{to}") + found.problems).join(", ")
+}
+
+test "running both lines of a pair doesn't cover it, even if the values are equal" {
+  source = "entry f(c); x = 1; if c == 0 goto a; x = 1; a:; return x; end"
+  expect summary(source, "f(1) == 1") == "c 1>3, x 4>6"
+  expect summary(source, "f(1); f(0)") == "c 1>3, x 2>6, x 4>6"
+}
+
+test "a recursive call's assignment doesn't become its caller's last writer" {
+  source = "entry f(n); x = 1; if n == 0 goto inner; f(0); a:; return x; inner:; x = 2; end"
+  expect summary(source, "f(1) == 1") == "n 1>3, x 2>6"
+}
+
+test "a local doesn't keep its value from an earlier call" {
+  expect summary("entry f(n); if n == 0 goto a; x = 1; a:; return x; end", "f(1); f(0)")
+    == "n 1>2, x 3>5, x at 5"
+}
+
+test "a global lasts from one call to the next, but not into the next test" {
+  source = "global g = 7; entry set(); g = 1; end; entry get(); return g; end"
+  expect summary(source, "set(); get() == 1") == "g 3>6"
+  expect summary(source, "set(); test \"next\"; get() == 7") == "g 1>6"
+}
+
+test "a test stops at its first wrong result" {
+  expect summary("entry f(a); return a; end; entry g(b); return b; end", "f(3) == 4; g(1)")
+    == "a 1>2, returned 3"
+}
+
+test "an assignment that faults gives nothing a value" {
+  expect summary("entry f(a); b = 1 / a; return b; end", "f(0)") == "a 1>2, division_by_zero at 2"
+}
+
+test "the limit on steps is exact" {
+  source = "entry f(); x = g(); end; routine g(); end"
+  expect summary(source, "f()", 4) == ""
+  expect summary(source, "f()", 3) == "too_many_steps at 3"
+  expect summary("entry f(); a:; goto a; end", "f()", 1000) == "too_many_steps at 3"
+}
+
+test "arithmetic at its edges" {
+  (low, high) = (Int.min_value(), Int.max_value())
+  expect apply(-7, :divide, 2) == -3 and apply(-7, :remainder, 2) == -1
+  expect apply(low, :remainder, -1) == 0
+  expect apply(1, each(Operator.divide, Operator.remainder), 0) fails :division_by_zero
+  expect apply(low, each(Operator.add, Operator.multiply, Operator.divide), -1) fails :overflow
+  expect apply(high, :subtract, -1) fails :overflow
+}
