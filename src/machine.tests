@@ -1,10 +1,13 @@
+import random
 import ./assembler
 import ./flow { Flow }
 import ./pairs { Pairs }
+import ./plain_machine { PlainMachine }
+import ./plain_pairs { LinePair }
 import ./search { Search }
+import ./sketch
 
-// The covered pairs are each a variable, its assignment's line and its read's line.
-data Outcome { problems: List<Text>, covered: List<(Text, Int, Int)> }
+data Outcome { problems: List<Text>, covered: List<LinePair> }
 
 fn outcome(source: Str, tests: Str, max_steps: Int? = none) -> Outcome {
   assembled = assembler.assemble(source)
@@ -90,4 +93,36 @@ test "arithmetic at its edges" {
   expect apply(1, each(Operator.divide, Operator.remainder), 0) fails :division_by_zero
   expect apply(low, each(Operator.add, Operator.multiply, Operator.divide), -1) fails :overflow
   expect apply(high, :subtract, -1) fails :overflow
+}
+
+test "random tests of a random program get the model's results and coverage" (seed: u64) {
+  var rng = random.new(seed)
+  max_steps = 150
+  for _ in 0..20 {
+    statements = sketch.generate(edit rng)
+    var tests = "", problems = List<Text>(), covered = Set<LinePair>()
+    for _ in 0..3 {
+      tests += "test \"\"\n"
+      var model = PlainMachine.new(statements, max_steps)
+      for _ in 0..rng.between(1, 8) {
+        header = rng.below(statements.size)
+        at = statements[..=header].find_last_where(each => each is :header(true, _)) else continue
+        :header(_, parameters) = statements[at] else panic("it was just found")
+        arguments = parameters.map(_ => rng.between(-1, 3))
+        tests += "r{at}({arguments.map(argument => "{argument}").join(", ")})"
+        expected = model.call(at, arguments) catch stop {
+          problems.push(stop.problem)
+          tests += "\n"
+          break
+        }
+
+        tests += " == {expected}\n"
+      }
+
+      covered.add_all(model.seen)
+    }
+
+    expect outcome(sketch.source(statements), tests, max_steps)
+      == Outcome { problems, covered: covered.keys().sorted() }
+  }
 }
