@@ -3,27 +3,47 @@ import cli
 import io
 import system
 import ./assembler
+import ./coverage { Coverage }
 import ./flow { Flow }
+import ./machine
 import ./pairs { Pairs }
 import ./program { Program }
 import ./report
 import ./search { Search }
+import ./suite { Test }
 import ./syntax { SyntaxError }
 
-// Finds which assignments can reach which reads.
+// Finds which assignments can reach which reads, and which of those pairs no test exercises.
 type Command =
   | list(program: cli.File)  // list every pair of an assignment and a read that it can reach
+  // run tests, and show the pairs that they miss
+  | cover(program: cli.File, tests: TestFiles, CoverOptions)
 
+type TestFiles = List<cli.File> where it.size > 0
+type StepLimit = Int where it >= 1, "must be at least 1"
+
+data CoverOptions {
+  max_steps: StepLimit?,  // fail a test that takes more steps than this
+}
+
+CoverOptions is cli.Cli { max_steps as "--max-steps N" }
 Command is cli.Cli
 
 const exit_ok: u8 = 0
+const exit_pairs_missing: u8 = 1
 const exit_bad_input: u8 = 2
+const exit_test_failed: u8 = 3
 
 data BadFile { name: Text, error: SyntaxError }
 
 fn read_program(file: cli.File) -> Program {
   source = io.read_text(file.path(), max_bytes: program.max_source_bytes)
   assembler.assemble(source) catch error { fail BadFile { name: file.text(), error } }
+}
+
+fn read_tests(file: cli.File, assembled: Program) -> List<Test> {
+  source = io.read_text(file.path())
+  suite.parse(source, assembled) catch error { fail BadFile { name: file.text(), error } }
 }
 
 fn list(program_file: cli.File) -> u8 {
@@ -35,9 +55,35 @@ fn list(program_file: cli.File) -> u8 {
   exit_ok
 }
 
+fn cover(program_file: cli.File, test_files: [cli.File], options: CoverOptions) -> u8 {
+  assembled = read_program(program_file)
+  suites = test_files.map(file => read_tests(file, assembled))
+  graph = Flow.new(assembled)
+  var finder = Search.new(assembled, graph)
+  table = Pairs.new(assembled, edit finder)
+  var seen = Coverage.new(table, assembled.reads.size), failed_count = 0
+  io.with_stdout(add => {
+    for index, file in test_files {
+      for test in suites[index] {
+        machine.run(assembled, test, options.max_steps, edit seen) catch failure {
+          failed_count += 1
+          add(report.failure(assembled, file.text(), test.name, failure))
+        }
+      }
+    }
+
+    report.missing(assembled, seen, finder, add)
+    add(report.totals(suites.sum(tests => tests.size), failed_count, seen))
+  })
+
+  if failed_count > 0 { return exit_test_failed }
+  if seen.covered_count() < table.all.size { exit_pairs_missing } else { exit_ok }
+}
+
 fn run(command: Command) -> u8 {
   match command {
     :list(program_file) => list(program_file)
+    :cover(program_file, test_files, options) => cover(program_file, test_files, options)
   }
 }
 

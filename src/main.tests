@@ -2,10 +2,12 @@
 import server/scenarios { CommandResult, run_command, start_command, write_file }
 
 const checkout: [u8] = embed "../examples/checkout.routines"
+const cases: [u8] = embed "../examples/checkout.cases"
 
 fn with_tool(scene: fn()) {
   scenarios.run(main, autostart: false, () => {
     write_file("checkout", checkout)
+    write_file("cases", cases)
     scene()
   })
 }
@@ -41,6 +43,69 @@ test "list names the lines that no test can get to" with scenarios {
   })
 }
 
+test "tests of every branch still miss the member's discount" with scenarios {
+  expected = """
+    missing discount: line 6 -> line 20
+    2 of 2 tests passed, 12 of 13 pairs covered
+
+    """
+  with_tool(() => {
+    expect run_command("cover checkout cases") == CommandResult { exit_code: 1, stdout: expected }
+  })
+}
+
+test "a test in a second file covers the last pair" with scenarios {
+  with_tool(() => {
+    write_file("more", "test \"a member with no coupon\"\ncheckout(2000, 1, 0) == 1800\n")
+    expect run_command("cover checkout cases more")
+      == CommandResult { stdout: "3 of 3 tests passed, 13 of 13 pairs covered\n" }
+  })
+}
+
+test "each kind of failure is reported, and the other tests still run" with scenarios {
+  source = """
+    entry divide(a, b)
+      c = a / b
+    end
+    entry spin()
+    again:
+      goto again
+    end
+    entry early()
+      x = x
+    end
+    """
+  tests = """
+    test "wrong\u{1b}"
+      divide(1, 1) == 1
+    test "zero"
+      divide(1, 0)
+    test "large"
+      divide(-9223372036854775808, -1)
+    test "endless"
+      spin()
+    test "early"
+      early()
+    test "fine"
+      divide(1, 1) == 0
+    """
+  expected = """
+    failed "wrong\u{fffd}" at tests:2: expected 1, but got 0
+    failed "zero" at tests:4: line 2 divides by zero
+    failed "large" at tests:6: line 2 overflows 64 bits
+    failed "endless" at tests:8: line 6 would exceed --max-steps
+    failed "early" at tests:10: line 9 reads x before it's assigned
+    1 of 6 tests passed, 2 of 2 pairs covered
+
+    """
+  with_tool(() => {
+    write_file("source", source)
+    write_file("tests", tests)
+    expect run_command("cover source tests --max-steps 100")
+      == CommandResult { exit_code: 3, stdout: expected }
+  })
+}
+
 fn refusal(message: Str) -> CommandResult {
   CommandResult { exit_code: 2, stderr: "defuse: {message}\n" }
 }
@@ -53,6 +118,17 @@ test "a program that can't be read is refused" with scenarios {
     expect run_command("list binary") == refusal("binary: it isn't UTF-8 text")
     expect run_command("list absent") == refusal("absent: no such file or folder")
     expect run_command("list").exit_code == 2
+  })
+}
+
+test "no test runs unless every file and option is valid" with scenarios {
+  with_tool(() => {
+    write_file("bad", "test \"a\"\ncheckout(1)\n")
+    expect run_command("cover checkout cases bad")
+      == refusal("bad:2: checkout takes 3 arguments, not 1")
+    expect run_command("cover checkout absent") == refusal("absent: no such file or folder")
+    expect run_command("cover checkout").exit_code == 2
+    expect run_command("cover checkout cases --max-steps 0").exit_code == 2
   })
 }
 

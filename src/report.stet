@@ -1,12 +1,48 @@
 // Writes what the commands print.
 import io
+import printf
+import ./coverage { Coverage }
+import ./machine { Failure }
 import ./pairs { Pair, Pairs }
 import ./program { Program }
+import ./search { Search }
 
 pub fn list(program: Program, pairs: Pairs, is_reachable: [Bool], add: fn([u8]) fails io.Error) {
   for pair in pairs.all { add("{describe(program, pair)}\n") }
   add(left_out(program, is_reachable))
   add("{pairs.all.size.with_noun("pair", "pairs")}\n")
+}
+
+pub fn missing(program: Program, coverage: Coverage, search: Search, add: fn([u8]) fails io.Error) {
+  for bit, pair in coverage.pairs.all {
+    if not coverage.is_covered(bit) { add("missing {describe(program, pair)}\n") }
+  }
+
+  add(left_out(program, search.is_reachable))
+}
+
+pub fn failure(program: Program, file: Str, test_name: Str, failure: Failure) -> Text {
+  problem = match failure.problem {
+    :wrong_result(actual, expected) => "expected {expected}, but got {actual}"
+    :stopped(fault, address) => {
+      what = match fault {
+        :unassigned(variable) => "reads {program.variables[variable].name} before it's assigned"
+        :overflow => "overflows 64 bits"
+        :division_by_zero => "divides by zero"
+        :too_many_steps => "would exceed --max-steps"
+      }
+
+      "line {program.origins[address].line} {what}"
+    }
+  }
+
+  printf.replace_control_chars("failed \"{test_name}\" at {file}:{failure.line}: {problem}") + "\n"
+}
+
+pub fn totals(test_count: Int, failed_count: Int, coverage: Coverage) -> Text {
+  tests = test_count.with_noun("test", "tests")
+  pairs = coverage.pairs.all.size.with_noun("pair", "pairs")
+  "{test_count - failed_count} of {tests} passed, {coverage.covered_count()} of {pairs} covered\n"
 }
 
 fn describe(program: Program, pair: Pair) -> Text {
