@@ -72,7 +72,7 @@ fn cover(program_file: cli.File, test_files: [cli.File], options: CoverOptions) 
       }
     }
 
-    report.missing(assembled, seen, finder, add)
+    report.missing(assembled, seen, edit finder, add)
     add(report.totals(suites.sum(tests => tests.size), failed_count, seen))
   })
 

@@ -46,6 +46,14 @@ test "list names the lines that no test can get to" with scenarios {
 test "tests of every branch still miss the member's discount" with scenarios {
   expected = """
     missing discount: line 6 -> line 20
+        assign     6  discount = 10
+        pass       8  redeem(coupon)
+        enter      9  amount = total(price)
+        read      20  saving = price * discount
+      to pass redeem:
+        true      14  if coupon != 2027 goto done
+        return    17  end
+
     2 of 2 tests passed, 12 of 13 pairs covered
 
     """

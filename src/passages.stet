@@ -5,14 +5,15 @@
 // routine that can return is open.
 import ./flow { Flow }
 import ./program { Address, Program, RoutineId, VariableId }
+import ./routes { Detour }
 
 // How to get from an instruction to a return.
 type Way = unknown | blocked | by(Address) | here
 
 pub type Passages {
   pub readonly is_open: List<Bool>,
-  pub readonly may_assign: List<Bool>,  // It, or something that it calls, assigns the global.
-  assigners: List<RoutineId>,           // These are the routines for which `may_assign` is true.
+  may_assign: List<Bool>,      // It, or something that it calls, assigns the global.
+  assigners: List<RoutineId>,  // These are the routines for which `may_assign` is true.
   can_return: List<Bool>,
   ways: List<Way>,
 }
@@ -97,8 +98,37 @@ fn Passages.search(
   }
 }
 
+// Returns a detour for each routine that may assign the variable, and that these steps or the
+// detours themselves step over.
+pub fn Passages.detours(self, program: Program, steps: [Address]) -> List<Detour> {
+  var routines = Set.of(@stepped_over(program, steps)), pending = routines.keys()
+  var detours = List<Detour>()
+  while detours.size < pending.size {
+    routine = pending[detours.size]
+    way = @way_through(program, routine)
+    for callee in @stepped_over(program, way) {
+      if routines.add(callee) { pending.push(callee) }
+    }
+
+    detours.push(Detour { routine, steps: way })
+  }
+
+  detours
+}
+
+fn Passages.stepped_over(self, program: Program, steps: [Address]) -> List<RoutineId> {
+  var routines = List<RoutineId>()
+  for i in 1..steps.size {
+    if steps[i] == steps[i - 1] + 1 and program.code[steps[i - 1]] is :call(routine, _) {
+      if @may_assign[routine] { routines.push(routine) }
+    }
+  }
+
+  routines
+}
+
 // Returns the way from a routine's start to one of its returns.
-pub fn Passages.way_through(self, program: Program, routine: RoutineId) -> List<Address> {
+fn Passages.way_through(self, program: Program, routine: RoutineId) -> List<Address> {
   require @may_assign[routine], @is_open[routine]
 
   var address = program.routines[routine].start

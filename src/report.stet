@@ -4,7 +4,8 @@ import printf
 import ./coverage { Coverage }
 import ./machine { Failure }
 import ./pairs { Pair, Pairs }
-import ./program { Program }
+import ./program { Address, AssignmentId, Program }
+import ./routes { Route }
 import ./search { Search }
 
 pub fn list(program: Program, pairs: Pairs, is_reachable: [Bool], add: fn([u8]) fails io.Error) {
@@ -13,12 +14,63 @@ pub fn list(program: Program, pairs: Pairs, is_reachable: [Bool], add: fn([u8]) 
   add("{pairs.all.size.with_noun("pair", "pairs")}\n")
 }
 
-pub fn missing(program: Program, coverage: Coverage, search: Search, add: fn([u8]) fails io.Error) {
+pub fn missing(
+  program: Program,
+  coverage: Coverage,
+  edit search: Search,
+  add: fn([u8]) fails io.Error,
+) {
+  var searched: AssignmentId? = none, text = ""
   for bit, pair in coverage.pairs.all {
-    if not coverage.is_covered(bit) { add("missing {describe(program, pair)}\n") }
+    if coverage.is_covered(bit) { continue }
+    if searched != pair.assignment {
+      search.from(pair.assignment, _ => {})
+      searched = pair.assignment
+    }
+
+    text.clear()
+    text.add("missing {describe(program, pair)}\n")
+    write_route(program, search.route_to(pair.read), edit text)
+    text.add("\n")
+    add(text)
   }
 
   add(left_out(program, search.is_reachable))
+}
+
+fn write_route(program: Program, route: Route, edit text: Text) {
+  write_line(program, "assign", route.steps[0], edit text)
+  write_turns(program, route.steps, edit text)
+  write_line(program, "read", route.steps[route.steps.size - 1], edit text)
+  for detour in route.detours {
+    text.add("  to pass {program.routines[detour.routine].name}:\n")
+    write_turns(program, detour.steps, edit text)
+    write_line(program, "return", detour.steps[detour.steps.size - 1], edit text)
+  }
+}
+
+// Writes the branches, calls and returns, since the steps between those leave no choice.
+fn write_turns(program: Program, steps: [Address], edit text: Text) {
+  for i in 1..steps.size {
+    (from, to) = (steps[i - 1], steps[i])
+    goes_on = to == from + 1
+    match program.code[from] {
+      :branch(_, _, _, _) =>
+        write_line(program, if goes_on { "false" } else { "true" }, from, edit text)
+      :call(_, _) => write_line(program, if goes_on { "pass" } else { "enter" }, from, edit text)
+      :leave(_) => {
+        write_line(program, "return", from, edit text)
+        if to != program.test_address() { write_line(program, "resume", to - 1, edit text) }
+      }
+      :test => write_line(program, "test", to, edit text)
+      :move(_, _) | :compute(_, _, _, _) | :receive(_) | :enter(_) | :jump(_) => {}
+    }
+  }
+}
+
+fn write_line(program: Program, action: Str, address: Address, edit text: Text) {
+  origin = program.origins[address]
+  text.add("    {action.pad_end(6)} {"{origin.line}".pad_start(5)}  {origin.text}\n")
 }
 
 pub fn failure(program: Program, file: Str, test_name: Str, failure: Failure) -> Text {

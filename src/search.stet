@@ -8,6 +8,7 @@
 import ./flow { Flow }
 import ./passages { Passages }
 import ./program { Address, AssignmentId, Program, ReadId, VariableId }
+import ./routes { Route }
 
 // What's known about an instruction. Each `_in` field has the last round in which it was true, so
 // starting a new round clears them all, and a search costs only as much as it visits.
@@ -21,10 +22,11 @@ data Mark {
   // A round for these is one search.
   visited_in: u32 = 0,
   visited_outside_in: u32 = 0,  // It was visited by a step that wasn't inside a call.
+  found_by: u32 = 0,            // If it reads the variable, this is the first step that got here.
 }
 
 // `is_inside` says whether the search went into a call on its way here.
-data Step { address: Address, is_inside: Bool }
+data Step { address: Address, is_inside: Bool, previous: u32 }
 
 // The part of a Search that changes at each step.
 type Trail {
@@ -61,12 +63,36 @@ pub fn Search.from(edit self, assignment: AssignmentId, found: fn(ReadId)) {
   // The assignment isn't marked as visited, since it may read its own value the next time around.
   @trail.round += 1
   @trail.steps.clear()
-  @trail.steps.push(Step { address: site.address, is_inside: false })
+  @trail.steps.push(Step { address: site.address, is_inside: false, previous: 0 })
   var at = 0
   while at < @trail.steps.size {
     if at == 0 or not @trail.assigns(@trail.steps[at].address) { @go_on(at, found) }
     at += 1
   }
+}
+
+// Returns a route to a read that the latest search found.
+pub fn Search.route_to(self, read: ReadId) -> Route {
+  claim result.avoids(@program, @program.reads[read].variable)
+
+  site = @program.reads[read]
+  mark = @trail.marks[site.address]
+  if @variable != site.variable or mark.visited_in != @trail.round {
+    panic("the latest search didn't find this read")
+  }
+
+  var steps = List<Address>(), at = mark.found_by
+  while at != 0 {
+    steps.push(@trail.steps[at].address)
+    at = @trail.steps[at].previous
+  }
+
+  steps.push(@trail.steps[0].address)
+  steps.reverse()
+  detours = @passages.detours(@program, steps)
+  route = Route { steps, detours }
+  if not route.avoids(@program, site.variable) { panic("a route passes another assignment") }
+  route
 }
 
 fn Search.switch_to(edit self, id: VariableId) {
@@ -105,23 +131,29 @@ fn Search.switch_to(edit self, id: VariableId) {
 
 inline fn Search.go_on(edit self, at: Size, found: fn(ReadId)) {
   edit trail = @trail
-  Step { address, is_inside } = trail.steps[at]
-  @flow.each_after(address, @passages.is_open, next => trail.visit(next, is_inside, found))
+  Step { address, is_inside, .. } = trail.steps[at]
+  @flow.each_after(address, @passages.is_open, next => trail.visit(at, next, is_inside, found))
   if not trail.is_global { return }
 
   routines = @program.routines
-  @flow.each_callee(address, routine => trail.visit(routines[routine].start, true, found))
+  @flow.each_callee(address, routine => trail.visit(at, routines[routine].start, true, found))
   if not is_inside and @flow.exits[address] is :leave(routine) {
-    if routines[routine].is_entry { trail.visit(@program.test_address(), false, found) }
+    if routines[routine].is_entry { trail.visit(at, @program.test_address(), false, found) }
     for call in @flow.calls_of[routine] {
-      if @is_reachable[call] { trail.visit(call + 1, false, found) }
+      if @is_reachable[call] { trail.visit(at, call + 1, false, found) }
     }
   }
 }
 
 fn Trail.assigns(self, address: Address) -> Bool { @marks[address].assigns_in == @variable_round }
 
-inline fn Trail.visit(edit self, address: Address, is_inside: Bool, found: fn(ReadId)) {
+inline fn Trail.visit(
+  edit self,
+  previous: Size,
+  address: Address,
+  is_inside: Bool,
+  found: fn(ReadId),
+) {
   edit mark = @marks[address]
   if is_inside or not @is_global {
     if mark.live_in != @variable_round or mark.visited_in == @round { return }
@@ -131,7 +163,11 @@ inline fn Trail.visit(edit self, address: Address, is_inside: Bool, found: fn(Re
     mark.visited_outside_in = @round
   }
 
-  if mark.reads_in == @variable_round and mark.visited_in != @round { found(mark.read) }
+  if mark.reads_in == @variable_round and mark.visited_in != @round {
+    mark.found_by = u32(@steps.size)
+    found(mark.read)
+  }
+
   mark.visited_in = @round
-  @steps.push(Step { address, is_inside })
+  @steps.push(Step { address, is_inside, previous: u32(previous) })
 }

@@ -1,0 +1,61 @@
+import ./assembler
+import ./flow { Flow }
+
+// Returns the report for a program that has no tests, so that every pair is missing.
+fn all_routes(source: Str) -> Text {
+  assembled = assembler.assemble(source)
+  graph = Flow.new(assembled)
+  var finder = Search.new(assembled, graph), output = List<u8>()
+  table = Pairs.new(assembled, edit finder)
+  missing(
+    assembled,
+    Coverage.new(table, assembled.reads.size),
+    edit finder,
+    bytes => output.extend(bytes),
+  )
+  output.utf8_lossy()
+}
+
+// Returns a pair's route as "assign 2, true 3, read 5". Semicolons separate the source's lines.
+fn route(source: Str, pair: Str) -> Text {
+  (_, some(rest)) =
+    all_routes(source.replace(";", "\n")).cut_text("missing {pair}\n") else return "no such pair"
+  rest.cut_text("\n\n").0
+    .lines()
+    .map(line => {
+      words = line.words().list()
+      if words[0] == "to" { words.join(" ") } else { "{words[0]} {words[1]}" }
+    })
+    .join(", ")
+}
+
+test "a route goes the long way around an assignment" {
+  source = "entry f(x); if 0 < 1 goto long; x = 1; a:; return x; long:; y = 1; y = 2; goto a; end"
+  expect route(source, "x: line 1 -> line 5") == "assign 1, true 2, read 5"
+}
+
+test "a route goes around a loop to the line that it started from" {
+  expect route("entry f(i); a:; i = i + 1; if 0 < 1 goto a; end", "i: line 3 -> line 3")
+    == "assign 3, true 4, read 3"
+}
+
+test "a global's route can return to its caller, and to the test, which calls another entry" {
+  source =
+    "global g = 0; routine set(); g = 1; end; entry f(); set(); end; entry get(); return g; end"
+  expect route(source, "g: line 1 -> line 9") == "assign 1, test 8, read 9"
+  expect route(source, "g: line 3 -> line 9")
+    == "assign 3, return 4, resume 6, return 7, test 8, read 9"
+}
+
+test "calls that double at each of 40 levels make a short route" {
+  var source = "global g = 0; entry f(); r40(); return g; end;"
+  source += "routine r0(); if 0 < 1 goto a; g = 1; a:; end"
+  for level in 1..=40 {
+    source += "; routine r{level}(); r{level - 1}(); r{level - 1}(); end"
+  }
+
+  found = route(source, "g: line 1 -> line 4")
+  expect found.starts_with("assign 1, test 2, pass 3, read 4, to pass r40:")
+  expect found.ends_with("to pass r0:, true 7, return 10")
+  expect found.count("to pass") == 41
+}
