@@ -1,5 +1,8 @@
+import random
 import ./assembler
 import ./flow { Flow }
+import ./plain_routes
+import ./sketch
 
 // Returns the report for a program that has no tests, so that every pair is missing.
 fn all_routes(source: Str) -> Text {
@@ -58,4 +61,14 @@ test "calls that double at each of 40 levels make a short route" {
   expect found.starts_with("assign 1, test 2, pass 3, read 4, to pass r40:")
   expect found.ends_with("to pass r0:, true 7, return 10")
   expect found.count("to pass") == 41
+}
+
+test "each route in a random program can be followed, and passes no other assignment" (seed: u64) {
+  var rng = random.new(seed)
+  for _ in 0..10 {
+    statements = sketch.generate(edit rng)
+    for printed in all_routes(sketch.source(statements)).split_text("\n\n") {
+      if printed.starts_with("missing") { plain_routes.follow(statements, printed) }
+    }
+  }
 }
