@@ -94,7 +94,8 @@ pub fn failure(program: Program, file: Str, test_name: Str, failure: Failure) ->
 pub fn totals(test_count: Int, failed_count: Int, coverage: Coverage) -> Text {
   tests = test_count.with_noun("test", "tests")
   pairs = coverage.pairs.all.size.with_noun("pair", "pairs")
-  "{test_count - failed_count} of {tests} passed, {coverage.covered_count()} of {pairs} covered\n"
+  passed = (test_count - failed_count).with_commas()
+  "{passed} of {tests} passed, {coverage.covered_count().with_commas()} of {pairs} covered\n"
 }
 
 fn describe(program: Program, pair: Pair) -> Text {

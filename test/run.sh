@@ -23,6 +23,10 @@ examples=$(dirname "$0")/../examples
 expect_exit 0 "$PROGRAM" list "$examples/checkout.routines"
 expect_text out 'discount: line 6 -> line 20'
 
+expect_exit 1 "$PROGRAM" cover "$examples/checkout.routines" "$examples/checkout.cases"
+expect_text out 'missing discount: line 6 -> line 20'
+expect_text out '12 of 13 pairs covered'
+
 expect_exit 2 "$PROGRAM" list missing
 expect_text err 'no such file or folder'
 

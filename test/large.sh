@@ -1,0 +1,57 @@
+#!/bin/sh
+# Runs the built program, $PROGRAM, on large programs and long tests. It runs in an empty folder.
+set -e
+
+# Runs the program, and checks its exit code and the last line that it prints.
+check() {
+  expected="$2 (exit $1)"
+  shift 2
+  { code=0; "$PROGRAM" "$@" || code=$?; echo "$code" > code; } | tail -n 1 > last
+  actual="$(cat last) (exit $(cat code))"
+  [ "$actual" = "$expected" ] || { echo "$*: expected '$expected', but got '$actual'"; exit 1; }
+}
+
+: > none
+
+# One routine of 600,000 lines, with 300,000 locals.
+awk 'BEGIN {
+  print "entry f(p)"
+  for (i = 0; i < 300000; i++) print "t" i " = p + 1\np = t" i
+  print "return p\nend"
+}' > long
+printf 'test "long"\nf(1) == 300001\n' > tests
+check 0 '1 of 1 test passed, 600,001 of 600,001 pairs covered' cover long tests
+check 1 '0 of 0 tests passed, 0 of 600,001 pairs covered' cover long none
+
+# 2,000 optional assignments, each of which can reach all the later ones.
+awk 'BEGIN {
+  print "entry f(p)\nx = 0"
+  for (i = 0; i < 2000; i++) print "if p == " i " goto l" i "\nx = x + 1\nl" i ":"
+  print "end"
+}' > dense
+check 0 '2,003,000 pairs' list dense
+
+# A global whose route has to pass a chain of 100,000 routines.
+awk 'BEGIN {
+  print "global g = 0\nentry f()\nr0()\nreturn g\nend"
+  for (i = 0; i < 100000; i++) print "routine r" i "()\nr" i + 1 "()\nend"
+  print "routine r100000()\nif 0 < 1 goto done\ng = 1\ndone:\nend"
+}' > chain
+check 1 '0 of 0 tests passed, 0 of 2 pairs covered' cover chain none
+
+# Recursion five million calls deep, where each call needs its own n afterward.
+cat > deep <<'END'
+entry sum(n)
+  if n == 0 goto done
+  below = n - 1
+  below = sum(below)
+  n = n + below
+done:
+  return n
+end
+END
+printf 'test "deep"\nsum(5000000) == 12500002500000\n' > tests
+check 0 '1 of 1 test passed, 7 of 7 pairs covered' cover deep tests
+
+printf 'test "endless"\nsum(-1)\n' > tests
+check 3 '0 of 1 test passed, 3 of 7 pairs covered' cover deep tests --max-steps 1000000
