@@ -70,3 +70,12 @@ test "code that no test can get to has no pairs" {
     "global g = 0; entry f(); set(); end; routine set(); g = 1; end; routine no(); set(); x = g; end"
   ) == ""
 }
+
+// Random programs seldom have this shape. The recursive call is the shorter way to the last line,
+// but only the longer way can return from there to f.
+test "a value can return from a line that it also reaches inside a recursive call" {
+  caller = "global g = 0; entry f(); p(); return g; end"
+  start = "routine p(); if 0 < 1 goto last; g = 1; if 0 < 1 goto long; p(); g = 2"
+  found = pairs_of("{caller}; {start}; long:; {"x = 0; ".repeat(5)} last:; return g; end")
+  expect found == "g 1>4, g 1>19, g 8>4, g 8>19, g 11>4, g 11>19"
+}
