@@ -18,3 +18,23 @@
    call on it never returns to some other caller.
 5. The pairs listed are exactly those that have such a route, in code that a test can get to.
 6. One test leaves nothing behind for the next, apart from the pairs that it covered.
+
+## Other rules that a user would notice
+- A line that names a variable twice has one read of it. A line reads from left to right, and then
+  assigns, so `i = i + 1` in a loop pairs with itself.
+- A route for a global `g` may `enter` the call in `g = f()`, since `g` isn't assigned until f returns.
+- Code that no entry leads to has no pairs. Both commands name its lines that assign or read, and the
+  exit code doesn't depend on them.
+- Pairs are listed by variable (the globals, then each routine's locals as they first appear), then
+  by the assignment's line, then by the read's.
+- A test stops at its first failure, and the other tests still run. Failures are printed first, on
+  standard output. If a test failed and pairs are missing too, the exit code is 3.
+- No test runs unless all the files are valid. Only the first mistake is reported.
+- A program is refused if it has no entry, if a routine reads a local that it never assigns, or if a
+  parameter has a global's name.
+- Names are ASCII letters, digits and `_`, and don't start with a digit. `global`, `routine`, `entry`,
+  `end`, `if`, `goto` and `return` are reserved.
+- `/` rounds toward zero, and `%` has the sign of its left side.
+- For `--max-steps`, `x = f()` counts as two statements, and a label or a routine's first line as none.
+  Without it, a test has no limit on time or depth.
+- A program's source has to be under 4 GiB, because its parts are numbered in 32 bits.

@@ -23,7 +23,7 @@ type TestFiles = List<cli.File> where it.size > 0
 type StepLimit = Int where it >= 1, "must be at least 1"
 
 data CoverOptions {
-  max_steps: StepLimit?,  // fail a test that takes more steps than this
+  max_steps: StepLimit?,  // fail a test that runs more statements than this
 }
 
 CoverOptions is cli.Cli { max_steps as "--max-steps N" }
