@@ -18,7 +18,7 @@ pub type Memory {
 
 pub fn Memory.new(global_count: u32) -> Memory {
   claim result.cells.size == global_count and result.cells.all(cell => cell is none)
-  claim result.callers.is_empty()
+  claim result.global_count == global_count and result.callers.is_empty()
 
   Memory {
     cells: List.filled(global_count, none),
@@ -48,6 +48,7 @@ pub inline fn Memory.get(self, variable: VariableId) -> Cell? {
 
 pub inline fn Memory.set(edit self, target: Target, value: Int) {
   claim @get(target.variable) == Cell { value, writer: target.assignment }
+  claim @global_count == old @global_count
   claim @frame == old @frame and @callers == old @callers and @cells.size == old @cells.size
   claim every at in 0..@cells.size {
     if at != @position(target.variable) { @cells[at] == (old @cells)[at] }
@@ -62,6 +63,7 @@ pub inline fn Memory.set(edit self, target: Target, value: Int) {
 // Starts a call, whose parameters hold the arguments, and whose other locals are unassigned.
 pub inline fn Memory.enter(edit self, routine: Routine, arguments: [Int], resume_at: Address) {
   require arguments.size <= routine.local_count
+  claim @global_count == old @global_count
   claim @callers == old @callers + [Caller { frame: old @frame, resume_at }]
   claim @frame == Frame { start: old @cells.size, first_local: routine.first_local }
   claim @cells.size == @frame.start + routine.local_count and @cells[..@frame.start] == old @cells
@@ -84,6 +86,7 @@ pub inline fn Memory.enter(edit self, routine: Routine, arguments: [Int], resume
 // Ends the running call, and returns the address at which its caller goes on.
 pub inline fn Memory.leave(edit self) -> Address {
   require @frame.start <= @cells.size
+  claim @global_count == old @global_count
   claim old @callers == @callers + [Caller { frame: @frame, resume_at: result }]
   claim @cells == (old @cells)[..old @frame.start]
 
