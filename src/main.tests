@@ -43,6 +43,47 @@ test "list names the lines that no test can get to" with scenarios {
   })
 }
 
+test "cover names them too, even if they only read, and still exits with 0" with scenarios {
+  source = """
+    entry f(x)
+      return x
+      if x < 0 goto last
+      f(x)
+      f(1)
+    last:
+      return x
+    end
+    """
+  expected = """
+    left out, since no test can get there: lines 3, 4, 7
+    1 of 1 test passed, 1 of 1 pair covered
+
+    """
+  with_tool(() => {
+    write_file("dead", source)
+    write_file("tests", "test \"a\"\nf(1) == 1\n")
+    expect run_command("cover dead tests") == CommandResult { stdout: expected }
+  })
+}
+
+test "the lines that are left out come after the failures and the missing pairs" with scenarios {
+  expected = """
+    failed "a" at tests:2: line 2 divides by zero
+    missing x: line 2 -> line 3
+        assign     2  x = 1 / 0
+        read       3  return x
+
+    left out, since no test can get there: line 4
+    0 of 1 test passed, 0 of 1 pair covered
+
+    """
+  with_tool(() => {
+    write_file("dead", "entry f()\nx = 1 / 0\nreturn x\nx = 2\nend\n")
+    write_file("tests", "test \"a\"\nf()\n")
+    expect run_command("cover dead tests") == CommandResult { exit_code: 3, stdout: expected }
+  })
+}
+
 test "tests of every branch still miss the member's discount" with scenarios {
   expected = """
     missing discount: line 6 -> line 20

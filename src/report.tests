@@ -1,6 +1,7 @@
 import random
 import ./assembler
 import ./flow { Flow }
+import ./plain_pairs
 import ./plain_routes
 import ./sketch
 
@@ -70,5 +71,23 @@ test "each route in a random program can be followed, and passes no other assign
     for printed in all_routes(sketch.source(statements)).split_text("\n\n") {
       if printed.starts_with("missing") { plain_routes.follow(statements, printed) }
     }
+  }
+}
+
+// Returns the lines that the report says are left out.
+fn left_out_of(source: Str) -> List<Int> {
+  (_, some(rest)) = all_routes(source).cut_text("no test can get there: ") else return []
+  rest.words().filter_map(word => word.trim_suffix(",").to_int())
+}
+
+test "a line is left out if it waits for the result of a call that never returns" {
+  expect left_out_of("entry f(x)\nx = f(x)\nend") == [2]
+}
+
+test "the lines that are left out of a random program are exactly the model's" (seed: u64) {
+  var rng = random.new(seed)
+  for _ in 0..10 {
+    statements = sketch.generate(edit rng)
+    expect left_out_of(sketch.source(statements)) == plain_pairs.dead_lines(statements)
   }
 }

@@ -27,6 +27,14 @@ expect_exit 1 "$PROGRAM" cover "$examples/checkout.routines" "$examples/checkout
 expect_text out 'missing discount: line 6 -> line 20'
 expect_text out '12 of 13 pairs covered'
 
+# Every pair is covered here, so only the note shows that two lines never run.
+printf 'entry f(x)\nreturn x\nx = 1\nreturn x\nend\n' > dead
+printf 'test "a"\nf(1) == 1\n' > passing
+for command in 'list dead' 'cover dead passing'; do
+  expect_exit 0 "$PROGRAM" $command
+  expect_text out 'left out, since no test can get there: lines 3, 4'
+done
+
 expect_exit 2 "$PROGRAM" list missing
 expect_text err 'no such file or folder'
 
