@@ -2,7 +2,7 @@ import random
 import ./assembler
 import ./flow { Flow }
 import ./pairs { Pairs }
-import ./plain_machine { PlainMachine }
+import ./plain_machine
 import ./plain_pairs { LinePair }
 import ./search { Search }
 import ./sketch
@@ -102,24 +102,10 @@ test "random tests of a random program get the model's results and coverage" (se
     statements = sketch.generate(edit rng)
     var tests = "", problems = List<Text>(), covered = Set<LinePair>()
     for _ in 0..3 {
-      tests += "test \"\"\n"
-      var model = PlainMachine.new(statements, max_steps)
-      for _ in 0..rng.between(1, 8) {
-        header = rng.below(statements.size)
-        at = statements[..=header].find_last_where(each => each is :header(true, _)) else continue
-        :header(_, parameters) = statements[at] else panic("it was just found")
-        arguments = parameters.map(_ => rng.between(-1, 3))
-        tests += "r{at}({arguments.map(argument => "{argument}").join(", ")})"
-        expected = model.call(at, arguments) catch stop {
-          problems.push(stop.problem)
-          tests += "\n"
-          break
-        }
-
-        tests += " == {expected}\n"
-      }
-
-      covered.add_all(model.seen)
+      trial = plain_machine.random_trial(statements, max_steps, edit rng)
+      tests += trial.source
+      if trial.problem is some(problem) { problems.push(problem) }
+      covered.add_all(trial.seen)
     }
 
     expect outcome(sketch.source(statements), tests, max_steps)

@@ -1,5 +1,9 @@
 // These tests run the real main on a simulated machine.
+import random
 import server/scenarios { CommandResult, run_command, start_command, write_file }
+import ./plain_machine
+import ./plain_pairs { LinePair }
+import ./sketch
 
 const checkout: [u8] = embed "../examples/checkout.routines"
 const cases: [u8] = embed "../examples/checkout.cases"
@@ -152,6 +156,68 @@ test "each kind of failure is reported, and the other tests still run" with scen
     write_file("tests", tests)
     expect run_command("cover source tests --max-steps 100")
       == CommandResult { exit_code: 3, stdout: expected }
+  })
+}
+
+test "a failure in one file doesn't stop the tests of the next" with scenarios {
+  expected = """
+    failed "first" at early:2: expected 1, but got 2000
+    failed "last" at late:4: expected 2, but got 2000
+    3 of 5 tests passed, 13 of 13 pairs covered
+
+    """
+  with_tool(() => {
+    write_file("early", "test \"first\"\ncheckout(2000, 0, 0) == 1\n")
+    write_file("empty", "")
+    member = "test \"member\"\ncheckout(2000, 1, 0) == 1800\n"
+    write_file("late", "{member}test \"last\"\ncheckout(2000, 0, 0) == 2\n")
+    expect run_command("cover checkout early empty cases late")
+      == CommandResult { exit_code: 3, stdout: expected }
+  })
+}
+
+// Returns the place of each failure that `cover` printed, as "file:2:".
+fn failures_in(output: Str) -> List<Text> {
+  output.lines().filter_map(line => Text(try line.strip_prefix("failed \"\" at ")).cut(' ').0)
+}
+
+fn missing_pairs_in(output: Str) -> List<LinePair> {
+  output.lines().filter_map(line => {
+    ["missing", name, _, from, _, _, to] = line.words().list() else return none
+    (name.trim_suffix(":"), try from.to_int(), try to.to_int())
+  })
+}
+
+test "cover agrees with the models on random tests in several files" (seed: u64) with scenarios {
+  var rng = random.new(seed)
+  statements = sketch.generate(edit rng)
+  var files = Map<Text, Text>(), failures = List<Text>(), covered = Set<LinePair>(), test_count = 0
+  for name in ["one", "two", "three"] {
+    var source = ""
+    for _ in 0..rng.below(3) {
+      trial = plain_machine.random_trial(statements, 150, edit rng)
+      source += trial.source
+      test_count += 1
+      covered.add_all(trial.seen)
+      if trial.problem is not none { failures.push("{name}:{source.count("\n")}:") }
+    }
+
+    files[name] = source
+  }
+
+  all = plain_pairs.all(statements)
+  missing = all.filter(pair => not covered.has(pair))
+  with_tool(() => {
+    write_file("source", sketch.source(statements))
+    for name, source in files { write_file(name, source) }
+    printed = run_command("cover source one two three --max-steps 150")
+    expect failures_in(printed.stdout) == failures
+    expect missing_pairs_in(printed.stdout).sorted() == missing
+
+    passed = "{test_count - failures.size} of {test_count.with_noun("test", "tests")} passed"
+    pairs = "{covered.size} of {all.size.with_noun("pair", "pairs")} covered"
+    expect printed.stdout.lines().last() == "{passed}, {pairs}"
+    expect printed.exit_code == if failures.size > 0 { 3 } else if missing.size > 0 { 1 } else { 0 }
   })
 }
 

@@ -1,19 +1,42 @@
 // A slow model of the machine. Each call has a Map of its own for its locals, each value carries
 // the line that assigned it, and the pairs that are seen go in a Set.
+import random { Rng }
 import ./plain_pairs { LinePair }
 import ./sketch { Statement, Value, line_of }
 
 data Tagged { value: Int, line: Int }
-pub data Stop { problem: Text }
+data Stop { problem: Text }
 
-pub type PlainMachine {
+type PlainMachine {
   statements: List<Statement>,
   globals: Map<Text, Tagged>,
   steps_left: Int,
-  pub readonly seen: Set<LinePair>,
+  seen: Set<LinePair>,
 }
 
-pub fn PlainMachine.new(statements: [Statement], max_steps: Int) -> PlainMachine {
+// A test's source, and what the model says that it does.
+pub data Trial { source: Text, problem: Text?, seen: Set<LinePair> }
+
+// Makes up a test that expects the model's results. If a call goes wrong, it's the last line.
+pub fn random_trial(statements: [Statement], max_steps: Int, edit rng: Rng) -> Trial {
+  var model = PlainMachine.new(statements, max_steps), source = "test \"\"\n"
+  for _ in 0..rng.between(1, 8) {
+    header = rng.below(statements.size)
+    at = statements[..=header].find_last_where(each => each is :header(true, _)) else continue
+    :header(_, parameters) = statements[at] else panic("it was just found")
+    arguments = parameters.map(_ => rng.between(-1, 3))
+    source += "r{at}({arguments.map(argument => "{argument}").join(", ")})"
+    expected = model.call(at, arguments) catch stop {
+      return Trial { source: source + "\n", problem: stop.problem, seen: model.seen }
+    }
+
+    source += " == {expected}\n"
+  }
+
+  Trial { source, problem: none, seen: model.seen }
+}
+
+fn PlainMachine.new(statements: [Statement], max_steps: Int) -> PlainMachine {
   var globals = Map<Text, Tagged>()
   for at, statement in statements {
     if statement is :global(name, value) { globals[name] = Tagged { value, line: line_of(at) } }
@@ -22,7 +45,7 @@ pub fn PlainMachine.new(statements: [Statement], max_steps: Int) -> PlainMachine
   PlainMachine { statements, globals, steps_left: max_steps, seen: Set() }
 }
 
-pub fn PlainMachine.call(edit self, header: Int, arguments: [Int]) -> Int fails Stop {
+fn PlainMachine.call(edit self, header: Int, arguments: [Int]) -> Int fails Stop {
   :header(_, parameters) = copy @statements[header] else panic("a call names a header")
   var locals = Map<Text, Tagged>(), at = header + 1
   for i, name in parameters {
