@@ -1,4 +1,5 @@
 // Turns source text into a Program. README.md describes the language.
+import ./numbering
 import ./program {
   Address, AssignmentId, Comparison, Instruction, Operand, Operator, Origin, Program, Routine,
   RoutineId, Site, Target, Variable, VariableId,
@@ -19,12 +20,31 @@ type Assembler {
   labels: Map<Text, Address> = Map(),
   jumps: List<Reference> = [],
 }
+  claim numbering.is_right(@program)
+  claim @program.origins.size == @program.code.size
+  claim every name, id in @globals {
+    @program.variables.get(id) is some(known) and known.name == name
+  }
+  claim every name, id in @locals {
+    @program.variables.get(id) is some(known) and known.name == name
+  }
 
 pub fn assemble(source: Str) -> Program {
   require source.size <= program.max_source_bytes
+  claim if succeeds { numbering.is_right(result) }
+
+  // Each instruction has the number and the text of one line of the source.
+  claim if succeeds {
+    result.origins.size == result.code.size
+      and every origin in result.origins { syntax.is_line(source, origin.line, origin.text) }
+  }
 
   var assembler = Assembler {}
   syntax.each_line(source, (edit line) => {
+    invariant every origin in assembler.program.origins {
+      syntax.is_line(source, origin.line, origin.text)
+    }
+
     if assembler.routine is some(routine) {
       assembler.statement(edit line, routine)
     } else {
@@ -45,7 +65,16 @@ pub fn assemble(source: Str) -> Program {
   take assembler.program
 }
 
+// The instructions that have been added all come from this line.
+spec fn adds_only(before: [Origin], after: [Origin], line: Line) -> Bool {
+  before.is_prefix_of(after) and every i in before.size..after.size {
+    after[i].line == line.number and after[i].text == line.text()
+  }
+}
+
 fn Assembler.declaration(edit self, edit line: Line) {
+  claim adds_only(old @program.origins, @program.origins, old line)
+
   if line.eat_keyword("global") {
     @global(edit line)
   } else if line.eat_keyword("routine") {
@@ -76,10 +105,7 @@ fn Assembler.begin_routine(edit self, edit line: Line, is_entry: Bool) {
   line.skip("(")
   parameters = line.items((edit rest) => rest.name())
 
-  id = RoutineId(@program.routines.size)
-  @routine = id
-  @program.routine_ids[name] = id
-  @program.routines.push(Routine {
+  routine = Routine {
     name,
     is_entry,
     start: @next_address(),
@@ -88,9 +114,13 @@ fn Assembler.begin_routine(edit self, edit line: Line, is_entry: Bool) {
     first_local: VariableId(@program.variables.size),
     local_count: 0,
     first_assignment: AssignmentId(@program.assignments.size),
-  })
+  }
 
-  for parameter in parameters {
+  for done, parameter in parameters {
+    invariant @program.variables.size == routine.first_local + done
+    invariant @program.assignments.size == routine.first_assignment + done
+    invariant numbering.has_own_parameters(@program, routine, done)
+
     if @globals.has(parameter) or @locals.has(parameter) {
       fail line.error("there's already a variable called {parameter}")
     }
@@ -98,6 +128,10 @@ fn Assembler.begin_routine(edit self, edit line: Line, is_entry: Bool) {
     _ = @target(parameter)
   }
 
+  id = RoutineId(@program.routines.size)
+  @routine = id
+  @program.routine_ids[name] = id
+  @program.routines.push(routine)
   @emit(line, :enter(id))
 }
 
@@ -141,6 +175,8 @@ fn Assembler.resolve_calls(edit self) {
 }
 
 fn Assembler.statement(edit self, edit line: Line, routine: RoutineId) {
+  claim adds_only(old @program.origins, @program.origins, old line)
+
   if line.eat_keyword("end") {
     @emit(line, :leave(:number(0)))
     @end_routine(routine)
@@ -215,6 +251,8 @@ fn Assembler.operand(edit self, edit line: Line) -> Operand {
 
 // Notes that the next instruction reads this variable.
 fn Assembler.read(edit self, name: Str) -> Operand {
+  claim result is :variable(id, _) and @program.variables[id].name == name
+
   variable = @variable(name)
   site = Site { address: @next_address(), variable }
   if @program.variables[variable].reads.last() is some(read) and @program.reads[read] == site {
@@ -229,6 +267,8 @@ fn Assembler.read(edit self, name: Str) -> Operand {
 
 // Notes that the next instruction assigns this variable.
 fn Assembler.target(edit self, name: Str) -> Target {
+  claim @program.variables[result.variable].name == name
+
   variable = @variable(name)
   assignment = AssignmentId(@program.assignments.size)
   @program.assignments.push(Site { address: @next_address(), variable })
@@ -252,6 +292,8 @@ fn Assembler.new_variable(edit self, name: Str) -> VariableId {
 fn Assembler.next_address(self) -> Address { Address(@program.code.size) }
 
 fn Assembler.emit(edit self, line: Line, take instruction: Instruction) {
+  proved require numbering.is_own(@program, @program.code.size, instruction)
+
   @program.code.push(instruction)
   @program.origins.push(Origin { line: line.number, text: line.text(), routine: @routine })
 }

@@ -20,6 +20,12 @@ pub fn each_line(source: Str, handle: fn(edit Line) fails SyntaxError) {
   }
 }
 
+// The source has a line with this number, counted from 1, and this is its text without its comment.
+pub spec fn is_line(source: Str, number: Int, text: Str) -> Bool {
+  source.trim_prefix("\u{feff}").lines().get(number - 1) is some(line)
+    and text == line.cut('#').0.trim()
+}
+
 pub fn Line.error(self, message: Str) -> SyntaxError { SyntaxError { line: @number, message } }
 
 // Returns the whole line, without its indentation and its comment.
