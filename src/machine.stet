@@ -1,7 +1,11 @@
 // Runs tests on the machine, and records each pair that they exercise.
 import ./coverage { Coverage }
 import ./memory { Memory }
-import ./program { Address, Comparison, Operand, Operator, Program, RoutineId, VariableId }
+import ./numbering
+import ./pairs { Pair }
+import ./program {
+  Address, Comparison, Instruction, Operand, Operator, Program, Routine, RoutineId, VariableId,
+}
 import ./suite { Test }
 
 pub type Fault = unassigned(VariableId) | overflow | division_by_zero | too_many_steps
@@ -15,21 +19,20 @@ type Machine {
   memory: Memory,
   address: Address = 0,
   steps_left: Int,
+  returned: Int = 0,          // This is the result of the call that ended last.
   arguments: List<Int> = [],  // Every call reuses this list.
 }
 
 // Each test gets a new machine. It stops at the first call that goes wrong.
 pub fn run(program: Program, test: Test, max_steps: Int?, edit coverage: Coverage) fails Failure {
-  var machine = Machine {
-    memory: Memory.new(program.global_count),
-    steps_left: max_steps else Int.max_value(),
-  }
+  proved require numbering.is_right(program)
 
-  for instruction in program.code[..program.global_count] {
-    :move(global, :number(value)) = instruction else panic("a global starts as a number")
-    machine.memory.set(global, value)
-  }
+  // The memory and the coverage only change in the ways that these three claim.
+  claim never uses Memory.set except [Machine.new, Machine.step]
+  claim never uses Memory.enter except [Machine.begin, Machine.step]
+  claim never uses Memory.leave except [Machine.step]
 
+  var machine = Machine.new(program, max_steps)
   for call in test.calls {
     actual = machine.call(program, call.entry, call.arguments, edit coverage) catch fault {
       fail Failure { line: call.line, problem: :stopped(fault, machine.address) }
@@ -37,6 +40,37 @@ pub fn run(program: Program, test: Test, max_steps: Int?, edit coverage: Coverag
 
     if call.expected is some(expected) and actual != expected {
       fail Failure { line: call.line, problem: :wrong_result(actual, expected) }
+    }
+  }
+}
+
+fn Machine.new(program: Program, max_steps: Int?) -> Machine {
+  proved require numbering.is_right(program)
+
+  // There's nothing in memory but globals, as their declarations wrote them.
+  claim result.memory.callers.is_empty()
+  claim result.memory.cells.size == result.memory.global_count == program.global_count
+  claim has_only_first_values(program, result.memory)
+
+  var first = Memory.new(program.global_count)
+  for instruction in program.code[..program.global_count] {
+    invariant has_only_first_values(program, first)
+
+    :move(global, :number(value)) = instruction else panic("a global starts as a number")
+    first.set(global, value)
+  }
+
+  Machine { memory: first, steps_left: max_steps else Int.max_value() }
+}
+
+spec fn has_only_first_values(program: Program, memory: Memory) -> Bool {
+  every global, held in memory.cells {
+    if held is some(cell) {
+      program.assignments.get(cell.writer) is some(site)
+        and site.variable == global
+        and site.address < program.global_count
+        and program.code.get(site.address) is some(:move(_, :number(value)))
+        and value == cell.value
     }
   }
 }
@@ -49,44 +83,155 @@ fn Machine.call(
   arguments: [Int],
   edit coverage: Coverage,
 ) -> Int fails Fault {
-  @memory.enter(program.routines[entry], arguments, resume_at: program.test_address())
-  @address = program.routines[entry].start + 1
-  var returned = 0
-  loop {
-    instruction = program.code[@address]
-    if instruction is :test { return returned }
+  proved require numbering.is_right(program)
+
+  @begin(program.routines[entry], arguments, resume_at: program.test_address())
+  while program.code[@address] is not :test {
     if @steps_left == 0 { fail :too_many_steps }
     @steps_left -= 1
+    @step(program, edit coverage)
+  }
 
-    var next = @address + 1
-    match instruction {
-      :move(target, source) => @memory.set(target, read(source, @memory, edit coverage))
-      :compute(target, left, operator, right) => {
-        a = read(left, @memory, edit coverage)
-        b = read(right, @memory, edit coverage)
-        @memory.set(target, apply(a, operator, b))
-      }
-      :branch(left, comparison, right, to) => {
-        a = read(left, @memory, edit coverage)
-        b = read(right, @memory, edit coverage)
-        if holds(a, comparison, b) { next = to }
-      }
-      :jump(to) => next = to
-      :call(routine, operands) => {
-        @arguments.clear()
-        for operand in operands { @arguments.push(read(operand, @memory, edit coverage)) }
-        @memory.enter(program.routines[routine], @arguments, resume_at: next)
-        next = program.routines[routine].start + 1
-      }
-      :receive(target) => @memory.set(target, returned)
-      :leave(operand) => {
-        returned = read(operand, @memory, edit coverage)
-        next = @memory.leave()
-      }
-      :enter(_) | :test => panic("a call does the work of :enter, and :test ends the loop")
+  @returned
+}
+
+fn Machine.begin(edit self, routine: Routine, arguments: [Int], resume_at: Address) {
+  claim @memory.is_after_enter(old @memory, routine, arguments, resume_at)
+  claim @address == routine.start + 1
+
+  @memory.enter(routine, arguments, resume_at)
+  @address = routine.start + 1
+}
+
+// Runs the instruction at `address`.
+inline fn Machine.step(edit self, program: Program, edit coverage: Coverage) fails Fault {
+  proved require numbering.is_right(program)
+  require @address < program.code.size
+  claim covers_only_reads_at(program, old @address, old @memory, old coverage, coverage)
+
+  // Each operand's pair is covered, up to any operand that's unassigned, even if the step fails.
+  claim every i, operand in operands_of(program.code[old @address]) {
+    if operands_of(program.code[old @address])[..i]
+        .all(earlier => value_of(earlier, old @memory) is not none) {
+      is_recorded(operand, old @memory, coverage)
     }
+  }
 
-    @address = next
+  // Only the instruction's own target changes, and it gets this instruction as its writer.
+  claim if succeeds { has_run(program, old self, self) } else { @memory == old @memory }
+
+  // No waiting call's local changes.
+  claim every at in @memory.global_count..(old @memory).frame.start {
+    @memory.cells.get(at) == (old @memory).cells.get(at)
+  }
+
+  var next = @address + 1
+  match program.code[@address] {
+    :move(target, source) => @memory.set(target, read(source, @memory, edit coverage))
+    :compute(target, left, operator, right) => {
+      a = read(left, @memory, edit coverage)
+      b = read(right, @memory, edit coverage)
+      @memory.set(target, apply(a, operator, b))
+    }
+    :branch(left, comparison, right, to) => {
+      a = read(left, @memory, edit coverage)
+      b = read(right, @memory, edit coverage)
+      if holds(a, comparison, b) { next = to }
+    }
+    :jump(to) => next = to
+    :call(routine, operands) => {
+      @arguments.clear()
+      for done, operand in operands {
+        invariant covers_only_reads_at(program, @address, @memory, old coverage, coverage)
+        invariant @arguments.size == done
+        invariant every i in 0..done {
+          value_of(operands[i], @memory) == @arguments[i]
+            and is_recorded(operands[i], @memory, coverage)
+        }
+
+        @arguments.push(read(operand, @memory, edit coverage))
+      }
+
+      @memory.enter(program.routines[routine], @arguments, resume_at: next)
+      next = program.routines[routine].start + 1
+    }
+    :receive(target) => @memory.set(target, @returned)
+    :leave(operand) => {
+      @returned = read(operand, @memory, edit coverage)
+      next = @memory.leave()
+    }
+    :enter(_) | :test => panic("a call does the work of :enter, and :test ends the loop")
+  }
+
+  @address = next
+}
+
+// No pair is uncovered. One is only newly covered if the report would place its read at this
+// address, and its assignment wrote what's in that read's variable.
+spec fn covers_only_reads_at(
+  program: Program,
+  address: Int,
+  memory: Memory,
+  before: Coverage,
+  after: Coverage,
+) -> Bool {
+  after.pairs == before.pairs and every bit, pair in after.pairs.all {
+    if after.is_covered(bit) != before.is_covered(bit) {
+      after.is_covered(bit)
+        and program.reads.get(pair.read) is some(site)
+        and site.address == address
+        and memory.held(site.variable) is some(cell)
+        and cell.writer == pair.assignment
+    }
+  }
+}
+
+spec fn operands_of(instruction: Instruction) -> [Operand] {
+  match instruction {
+    :move(_, operand) | :leave(operand) => [operand]
+    :compute(_, left, _, right) | :branch(left, _, right, _) => [left, right]
+    :call(_, arguments) => arguments
+    :jump(_) | :receive(_) | :enter(_) | :test => []
+  }
+}
+
+spec fn value_of(operand: Operand, memory: Memory) -> Int? {
+  match operand {
+    :number(number) => number
+    :variable(variable, _) => memory.held(variable)?.value
+  }
+}
+
+// If the operand reads a value, then the pair of that read and the value's writer is covered.
+spec fn is_recorded(operand: Operand, memory: Memory, coverage: Coverage) -> Bool {
+  if operand is :variable(variable, read_id) and memory.held(variable) is some(cell) {
+    any bit, pair in coverage.pairs.all {
+      coverage.is_covered(bit) and pair.read == read_id and pair.assignment == cell.writer
+    }
+  }
+}
+
+// What one instruction does to the variables and their writers.
+spec fn has_run(program: Program, before: Machine, after: Machine) -> Bool {
+  (was, now) = (before.memory, after.memory)
+  instruction = program.code.get(before.address) else return false
+  match instruction {
+    :move(target, source) =>
+      value_of(source, was) is some(value) and now.is_after_set(was, target, value)
+    :compute(target, left, operator, right) => value_of(left, was) is some(a)
+      and value_of(right, was) is some(b)
+      and apply(a, operator, b) returns value
+      and now.is_after_set(was, target, value)
+    :receive(target) => now.is_after_set(was, target, before.returned)
+    :branch(_, _, _, _) | :jump(_) => now == was
+    :call(id, operands) => program.routines.get(id) is some(routine)
+      and now.is_after_enter(was, routine, after.arguments, before.address + 1)
+      and after.address == routine.start + 1
+      and after.arguments.size == operands.size
+      and every i, operand in operands { value_of(operand, was) == after.arguments[i] }
+    :leave(operand) =>
+      value_of(operand, was) == after.returned and now.is_after_leave(was, after.address)
+    :enter(_) | :test => false
   }
 }
 

@@ -6,6 +6,7 @@ import ./assembler
 import ./coverage { Coverage }
 import ./flow { Flow }
 import ./machine
+import ./numbering
 import ./pairs { Pairs }
 import ./program { Program }
 import ./report
@@ -36,7 +37,12 @@ const exit_test_failed: u8 = 3
 
 data BadFile { name: Text, error: SyntaxError }
 
+// Nothing but a statement that runs can cover a pair.
+claim never uses Coverage.record except [machine.Machine.step]
+
 fn read_program(file: cli.File) -> Program {
+  claim if succeeds { numbering.is_right(result) }
+
   source = io.read_text(file.path(), max_bytes: program.max_source_bytes)
   assembler.assemble(source) catch error { fail BadFile { name: file.text(), error } }
 }

@@ -15,6 +15,70 @@ pub type Memory {
   pub readonly frame: Frame,
   pub readonly callers: List<Caller>,
 }
+  // The frames are stacked in the order of their calls, above the globals.
+  claim @global_count <= @frame.start <= @cells.size
+  claim every caller in @callers { @global_count <= caller.frame.start <= @frame.start }
+  claim every j in 0..@callers.size {
+    every i in 0..j { @callers[i].frame.start <= @callers[j].frame.start }
+  }
+
+// What the running call finds in this variable.
+pub spec fn Memory.held(self, variable: Int) -> Cell? {
+  if variable < @global_count { return @cells.get(variable) else none }
+  if variable < @frame.first_local { return none }
+  @cells.get(@frame.start + variable - @frame.first_local) else none
+}
+
+// The variable now holds this value and writer, and nothing else has changed.
+pub spec fn Memory.is_after_set(self, before: Memory, target: Target, value: Int) -> Bool {
+  @held(target.variable) is some(cell)
+    and cell.value == value
+    and cell.writer == target.assignment
+    and @global_count == before.global_count
+    and @frame == before.frame
+    and @callers == before.callers
+    and @cells.size == before.cells.size
+    and @cells[@global_count..@frame.start] == before.cells[@global_count..@frame.start]
+    and every other: VariableId {
+      other == target.variable or @held(other) == before.held(other)
+    }
+}
+
+// A call has begun, in new cells, and only its parameters are assigned.
+pub spec fn Memory.is_after_enter(
+  self,
+  before: Memory,
+  routine: Routine,
+  arguments: [Int],
+  resume_at: Int,
+) -> Bool {
+  @global_count == before.global_count
+    and @callers.size == before.callers.size + 1
+    and before.callers.is_prefix_of(@callers)
+    and @callers[before.callers.size].frame == before.frame
+    and @callers[before.callers.size].resume_at == resume_at
+    and @frame.start == before.cells.size
+    and @frame.first_local == routine.first_local
+    and before.cells.is_prefix_of(@cells)
+    and @cells.size == @frame.start + routine.local_count
+    and arguments.size == routine.parameter_count <= routine.local_count
+    and (every at in @frame.start + arguments.size..@cells.size { @cells[at] is none })
+    and every i, value in arguments {
+      @cells[@frame.start + i] is some(cell)
+        and cell.value == value
+        and cell.writer == routine.first_assignment + i
+    }
+}
+
+// The running call's cells are gone, and its caller has its frame back.
+pub spec fn Memory.is_after_leave(self, before: Memory, resume_at: Int) -> Bool {
+  before.callers.last() is some(caller)
+    and caller.frame == @frame
+    and caller.resume_at == resume_at
+    and @callers == before.callers[..before.callers.size - 1]
+    and @global_count == before.global_count
+    and @cells == before.cells[..before.frame.start]
+}
 
 pub fn Memory.new(global_count: u32) -> Memory {
   claim result.cells.size == global_count and result.cells.all(cell => cell is none)
@@ -62,7 +126,7 @@ pub inline fn Memory.set(edit self, target: Target, value: Int) {
 
 // Starts a call, whose parameters hold the arguments, and whose other locals are unassigned.
 pub inline fn Memory.enter(edit self, routine: Routine, arguments: [Int], resume_at: Address) {
-  require arguments.size <= routine.local_count
+  require arguments.size == routine.parameter_count <= routine.local_count
   claim @global_count == old @global_count
   claim @callers == old @callers + [Caller { frame: old @frame, resume_at }]
   claim @frame == Frame { start: old @cells.size, first_local: routine.first_local }
@@ -85,7 +149,6 @@ pub inline fn Memory.enter(edit self, routine: Routine, arguments: [Int], resume
 
 // Ends the running call, and returns the address at which its caller goes on.
 pub inline fn Memory.leave(edit self) -> Address {
-  require @frame.start <= @cells.size
   claim @global_count == old @global_count
   claim old @callers == @callers + [Caller { frame: @frame, resume_at: result }]
   claim @cells == (old @cells)[..old @frame.start]
