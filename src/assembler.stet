@@ -1,4 +1,5 @@
 // Turns source text into a Program. README.md describes the language.
+import ./layout
 import ./numbering
 import ./program {
   Address, AssignmentId, Comparison, Instruction, Operand, Operator, Origin, Program, Routine,
@@ -22,6 +23,11 @@ type Assembler {
 }
   claim numbering.is_right(@program)
   claim @program.origins.size == @program.code.size
+  claim if @routine is some(id) {
+    is_partway(@program, id, @labels, @jumps)
+  } else {
+    layout.is_right(@program) and @labels.is_empty() and @jumps.is_empty()
+  }
   claim every name, id in @globals {
     @program.variables.get(id) is some(known) and known.name == name
   }
@@ -29,9 +35,29 @@ type Assembler {
     @program.variables.get(id) is some(known) and known.name == name
   }
 
+// The earlier routines are finished, and each of this one's jumps is waiting for one of its labels.
+spec fn is_partway(
+  program: Program,
+  id: Int,
+  labels: Map<Text, Address>,
+  jumps: [Reference],
+) -> Bool {
+  start = program.routines.get(id)?.start else return false
+  id == program.routines.size - 1
+    and layout.is_right_up_to(program, id, start)
+    and every _, address in labels { start <= address <= program.code.size }
+    and every jump in jumps { start <= jump.address }
+    and every address in start..program.code.size {
+      layout.is_in(program, address, id)
+        and if program.code[address] is :jump(_) | :branch(_, _, _, _) {
+          any jump in jumps { jump.address == address }
+        }
+    }
+}
+
 pub fn assemble(source: Str) -> Program {
   require source.size <= program.max_source_bytes
-  claim if succeeds { numbering.is_right(result) }
+  claim if succeeds { numbering.is_right(result) and layout.is_right(result) }
 
   // Each instruction has the number and the text of one line of the source.
   claim if succeeds {
@@ -73,6 +99,7 @@ spec fn adds_only(before: [Origin], after: [Origin], line: Line) -> Bool {
 }
 
 fn Assembler.declaration(edit self, edit line: Line) {
+  proved require @routine is none
   claim adds_only(old @program.origins, @program.origins, old line)
 
   if line.eat_keyword("global") {
@@ -87,6 +114,8 @@ fn Assembler.declaration(edit self, edit line: Line) {
 }
 
 fn Assembler.global(edit self, edit line: Line) {
+  proved require @routine is none
+
   if not @program.routines.is_empty() { fail line.error("globals come before the first routine") }
   name = line.name()
   if @globals.has(name) { fail line.error("there's already a variable called {name}") }
@@ -99,6 +128,8 @@ fn Assembler.global(edit self, edit line: Line) {
 }
 
 fn Assembler.begin_routine(edit self, edit line: Line, is_entry: Bool) {
+  proved require @routine is none
+
   if @program.routines.is_empty() { @emit(line, :test) }
   name = line.name()
   if @program.routine_ids.has(name) { fail line.error("there's already a routine called {name}") }
@@ -136,7 +167,16 @@ fn Assembler.begin_routine(edit self, edit line: Line, is_entry: Bool) {
 }
 
 fn Assembler.end_routine(edit self, id: RoutineId) {
-  for jump in @jumps {
+  proved require @routine == id and @program.routines[id].start < @program.code.size
+  proved require @program.code.last() is some(:leave(_))
+  proved require every _, address in @labels { address < @program.code.size }
+
+  for done, jump in @jumps {
+    invariant every earlier in @jumps[..done] {
+      @program.code.get(earlier.address) is some(:jump(to) | :branch(_, _, _, to))
+        and @program.routines[id].start <= to < @program.code.size
+    }
+
     address = @labels.get(jump.name)
       else fail @error_at(jump.address, "this routine has no label called {jump.name}")
     match edit @program.code[jump.address] {
@@ -175,6 +215,7 @@ fn Assembler.resolve_calls(edit self) {
 }
 
 fn Assembler.statement(edit self, edit line: Line, routine: RoutineId) {
+  proved require @routine == routine
   claim adds_only(old @program.origins, @program.origins, old line)
 
   if line.eat_keyword("end") {
@@ -204,6 +245,8 @@ fn Assembler.statement(edit self, edit line: Line, routine: RoutineId) {
 }
 
 fn Assembler.branch(edit self, edit line: Line) {
+  proved require @routine is not none
+
   left = @operand(edit line)
   comparison = eat_comparison(edit line) else fail line.error("expected a comparison")
   right = @operand(edit line)
@@ -212,6 +255,8 @@ fn Assembler.branch(edit self, edit line: Line) {
 }
 
 fn Assembler.assignment(edit self, edit line: Line, assigned: Str) {
+  proved require @routine is not none
+
   left: Operand = if line.is_at_integer() {
     :number(line.integer())
   } else {
@@ -234,6 +279,8 @@ fn Assembler.assignment(edit self, edit line: Line, assigned: Str) {
 }
 
 fn Assembler.call(edit self, edit line: Line, name: Str) {
+  proved require @routine is not none
+
   arguments = line.items((edit rest) => @operand(edit rest))
   @calls.push(Reference { address: @next_address(), name })
   @emit(line, :call(0, arguments))  // `resolve_calls` fills in the routine.
@@ -241,6 +288,8 @@ fn Assembler.call(edit self, edit line: Line, name: Str) {
 
 // Reads the name of a label, and returns a placeholder that `end_routine` replaces.
 fn Assembler.label(edit self, edit line: Line) -> Address {
+  proved require @routine is not none
+
   @jumps.push(Reference { address: @next_address(), name: line.name() })
   0
 }
@@ -292,6 +341,11 @@ fn Assembler.new_variable(edit self, name: Str) -> VariableId {
 fn Assembler.next_address(self) -> Address { Address(@program.code.size) }
 
 fn Assembler.emit(edit self, line: Line, take instruction: Instruction) {
+  proved require @routine is not none or instruction is :move(_, _) | :test
+  proved require if instruction is :jump(_) | :branch(_, _, _, _) {
+    @jumps.last()?.address == @program.code.size
+  }
+
   proved require numbering.is_own(@program, @program.code.size, instruction)
 
   @program.code.push(instruction)

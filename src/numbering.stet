@@ -10,6 +10,23 @@ pub spec fn is_right(program: Program) -> Bool {
     and every routine in program.routines {
       has_own_parameters(program, routine, routine.parameter_count)
     }
+    and has_own_lists(program)
+}
+
+// Each variable lists all of its own assignments, and no other variable's assignments or reads.
+pub spec fn has_own_lists(program: Program) -> Bool {
+  every id, site in program.assignments {
+    program.variables.get(site.variable) is some(variable)
+      and any listed in variable.assignments { listed == id }
+  }
+    and every id, variable in program.variables {
+      every listed in variable.assignments {
+        program.assignments.get(listed) is some(site) and site.variable == id
+      }
+        and every listed in variable.reads {
+          program.reads.get(listed) is some(site) and site.variable == id
+        }
+    }
 }
 
 // The routine's first line assigns its first `count` locals.
