@@ -57,7 +57,9 @@ spec fn is_partway(
 
 pub fn assemble(source: Str) -> Program {
   require source.size <= program.max_source_bytes
-  claim if succeeds { numbering.is_right(result) and layout.is_right(result) }
+  claim if succeeds {
+    numbering.is_right(result) and numbering.is_settled(result) and layout.is_right(result)
+  }
 
   // Each instruction has the number and the text of one line of the source.
   claim if succeeds {
@@ -67,6 +69,7 @@ pub fn assemble(source: Str) -> Program {
 
   var assembler = Assembler {}
   syntax.each_line(source, (edit line) => {
+    invariant numbering.is_settled(assembler.program)
     invariant every origin in assembler.program.origins {
       syntax.is_line(source, origin.line, origin.text)
     }
@@ -100,6 +103,8 @@ spec fn adds_only(before: [Origin], after: [Origin], line: Line) -> Bool {
 
 fn Assembler.declaration(edit self, edit line: Line) {
   proved require @routine is none
+  proved require numbering.is_settled(@program)
+  claim if succeeds { numbering.is_settled(@program) }
   claim adds_only(old @program.origins, @program.origins, old line)
 
   if line.eat_keyword("global") {
@@ -114,7 +119,7 @@ fn Assembler.declaration(edit self, edit line: Line) {
 }
 
 fn Assembler.global(edit self, edit line: Line) {
-  proved require @routine is none
+  proved require @routine is none and numbering.is_settled(@program)
 
   if not @program.routines.is_empty() { fail line.error("globals come before the first routine") }
   name = line.name()
@@ -128,7 +133,7 @@ fn Assembler.global(edit self, edit line: Line) {
 }
 
 fn Assembler.begin_routine(edit self, edit line: Line, is_entry: Bool) {
-  proved require @routine is none
+  proved require @routine is none and numbering.is_settled(@program)
 
   if @program.routines.is_empty() { @emit(line, :test) }
   name = line.name()
@@ -216,6 +221,8 @@ fn Assembler.resolve_calls(edit self) {
 
 fn Assembler.statement(edit self, edit line: Line, routine: RoutineId) {
   proved require @routine == routine
+  proved require numbering.is_settled(@program)
+  claim if succeeds { numbering.is_settled(@program) }
   claim adds_only(old @program.origins, @program.origins, old line)
 
   if line.eat_keyword("end") {
@@ -245,7 +252,7 @@ fn Assembler.statement(edit self, edit line: Line, routine: RoutineId) {
 }
 
 fn Assembler.branch(edit self, edit line: Line) {
-  proved require @routine is not none
+  proved require @routine is not none and numbering.is_settled(@program)
 
   left = @operand(edit line)
   comparison = eat_comparison(edit line) else fail line.error("expected a comparison")
@@ -255,7 +262,7 @@ fn Assembler.branch(edit self, edit line: Line) {
 }
 
 fn Assembler.assignment(edit self, edit line: Line, assigned: Str) {
-  proved require @routine is not none
+  proved require @routine is not none and numbering.is_settled(@program)
 
   left: Operand = if line.is_at_integer() {
     :number(line.integer())
@@ -279,7 +286,7 @@ fn Assembler.assignment(edit self, edit line: Line, assigned: Str) {
 }
 
 fn Assembler.call(edit self, edit line: Line, name: Str) {
-  proved require @routine is not none
+  proved require @routine is not none and numbering.is_settled(@program)
 
   arguments = line.items((edit rest) => @operand(edit rest))
   @calls.push(Reference { address: @next_address(), name })
@@ -347,6 +354,13 @@ fn Assembler.emit(edit self, line: Line, take instruction: Instruction) {
   }
 
   proved require numbering.is_own(@program, @program.code.size, instruction)
+  proved require every site in @program.assignments {
+    site.address < @program.code.size or instruction.assigns(@program.routines, site.variable)
+  }
+
+  proved require every site in @program.reads {
+    site.address < @program.code.size or instruction.reads(site.variable)
+  }
 
   @program.code.push(instruction)
   @program.origins.push(Origin { line: line.number, text: line.text(), routine: @routine })

@@ -3,9 +3,7 @@ import ./coverage { Coverage }
 import ./memory { Memory }
 import ./numbering
 import ./pairs { Pair }
-import ./program {
-  Address, Comparison, Instruction, Operand, Operator, Program, Routine, RoutineId, VariableId,
-}
+import ./program { Address, Comparison, Operand, Operator, Program, Routine, RoutineId, VariableId }
 import ./suite { Test }
 
 pub type Fault = unassigned(VariableId) | overflow | division_by_zero | too_many_steps
@@ -110,8 +108,8 @@ inline fn Machine.step(edit self, program: Program, edit coverage: Coverage) fai
   claim covers_only_reads_at(program, old @address, old @memory, old coverage, coverage)
 
   // Each operand's pair is covered, up to any operand that's unassigned, even if the step fails.
-  claim every i, operand in operands_of(program.code[old @address]) {
-    if operands_of(program.code[old @address])[..i]
+  claim every i, operand in program.code[old @address].operands() {
+    if program.code[old @address].operands()[..i]
         .all(earlier => value_of(earlier, old @memory) is not none) {
       is_recorded(operand, old @memory, coverage)
     }
@@ -183,15 +181,6 @@ spec fn covers_only_reads_at(
         and memory.held(site.variable) is some(cell)
         and cell.writer == pair.assignment
     }
-  }
-}
-
-spec fn operands_of(instruction: Instruction) -> [Operand] {
-  match instruction {
-    :move(_, operand) | :leave(operand) => [operand]
-    :compute(_, left, _, right) | :branch(left, _, right, _) => [left, right]
-    :call(_, arguments) => arguments
-    :jump(_) | :receive(_) | :enter(_) | :test => []
   }
 }
 

@@ -10,7 +10,29 @@ pub spec fn is_right(program: Program) -> Bool {
     and every routine in program.routines {
       has_own_parameters(program, routine, routine.parameter_count)
     }
+    and has_real_sites(program)
     and has_own_lists(program)
+}
+
+// Each site is at an instruction that does assign or read its variable. While a line is being
+// assembled, its sites are at the address that its instruction will get.
+pub spec fn has_real_sites(program: Program) -> Bool {
+  every site in program.assignments {
+    site.address == program.code.size
+      or (program.code.get(site.address) is some(instruction)
+        and instruction.assigns(program.routines, site.variable))
+  }
+    and every site in program.reads {
+      site.address == program.code.size
+        or (program.code.get(site.address) is some(instruction)
+          and instruction.reads(site.variable))
+    }
+}
+
+// No site is still waiting for its instruction.
+pub spec fn is_settled(program: Program) -> Bool {
+  every site in program.assignments { site.address < program.code.size }
+    and every site in program.reads { site.address < program.code.size }
 }
 
 // Each variable lists all of its own assignments, and no other variable's assignments or reads.

@@ -48,6 +48,29 @@ pub type Instruction =
   | leave(Operand)
   | test  // Calls any entry, which returns to this same instruction.
 
+// They're in the order in which it reads them.
+pub spec fn Instruction.operands(self) -> [Operand] {
+  match self {
+    :move(_, operand) | :leave(operand) => [operand]
+    :compute(_, left, _, right) | :branch(left, _, right, _) => [left, right]
+    :call(_, arguments) => arguments
+    :jump(_) | :receive(_) | :enter(_) | :test => []
+  }
+}
+
+pub spec fn Instruction.reads(self, variable: Int) -> Bool {
+  any operand in @operands() { operand is :variable(named, _) and named == variable }
+}
+
+pub spec fn Instruction.assigns(self, routines: [Routine], variable: Int) -> Bool {
+  match self {
+    :move(target, _) | :compute(target, _, _, _) | :receive(target) => target.variable == variable
+    :enter(id) => routines.get(id) is some(routine)
+      and 0 <= variable - routine.first_local < routine.parameter_count
+    :branch(_, _, _, _) | :jump(_) | :call(_, _) | :leave(_) | :test => false
+  }
+}
+
 // Where an instruction came from. Those before the first routine have no routine.
 pub data Origin { line: Int, text: Text, routine: RoutineId? }
 
