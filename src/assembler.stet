@@ -57,9 +57,7 @@ spec fn is_partway(
 
 pub fn assemble(source: Str) -> Program {
   require source.size <= program.max_source_bytes
-  claim if succeeds {
-    numbering.is_right(result) and numbering.is_settled(result) and layout.is_right(result)
-  }
+  claim if succeeds { result.is_well_formed() }
 
   // Each instruction has the number and the text of one line of the source.
   claim if succeeds {

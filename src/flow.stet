@@ -1,5 +1,6 @@
 // Where control can go from each instruction, and where it can come from. Conditions aren't
 // evaluated, so a branch can always go either way.
+import ./layout
 import ./program { Address, Program, RoutineId }
 
 // The searches read this in place of the instruction, which is several times as large.
@@ -18,7 +19,46 @@ pub data Flow {
   entries: List<RoutineId>,
 }
 
+// Its tables are true of this program, and no call is missing from them.
+pub spec fn Flow.describes(self, program: Program) -> Bool {
+  program.is_well_formed()
+    and @exits.size == program.code.size
+    and @has_true_exits(program)
+    and every id in @entries {
+      program.routines.get(id) is some(routine) and routine.is_entry
+    }
+}
+
+spec fn Flow.has_true_exits(self, program: Program) -> Bool {
+  every address, exit in @exits {
+    program.code.get(address) is some(instruction) and match exit {
+      :next => instruction is :move(_, _) | :compute(_, _, _, _) | :receive(_) | :enter(_)
+      :fork(to) => instruction is :branch(_, _, _, label) and label == to
+      :jump(to) => instruction is :jump(label) and label == to
+      :call(routine) => instruction is :call(callee, _)
+        and callee == routine
+        and @calls_of.get(routine) is some(calls)
+        and any call in calls { call == address }
+      :leave(routine) => instruction is :leave(_) and layout.is_in(program, address, routine)
+      :any_entry => instruction is :test
+    }
+  }
+    and every to, jumps in @jumps_to {
+      every from in jumps {
+        @exits.get(from) is some(:fork(label) | :jump(label)) and label == to
+      }
+    }
+    and every routine, calls in @calls_of {
+      every call in calls {
+        @exits.get(call) is some(:call(callee)) and callee == routine
+      }
+    }
+}
+
 pub fn Flow.new(program: Program) -> Flow {
+  proved require program.is_well_formed()
+  claim result.describes(program)
+
   var flow = Flow {
     exits: [],
     jumps_to: List.filled(program.code.size, List<Address>()),
@@ -27,6 +67,8 @@ pub fn Flow.new(program: Program) -> Flow {
   }
 
   for address, instruction in program.code {
+    invariant flow.exits.size == address and flow.has_true_exits(program)
+
     exit: Exit = match instruction {
       :move(_, _) | :compute(_, _, _, _) | :receive(_) | :enter(_) => :next
       :branch(_, _, _, to) => :fork(to)

@@ -6,7 +6,6 @@ import ./assembler
 import ./coverage { Coverage }
 import ./flow { Flow }
 import ./machine
-import ./numbering
 import ./pairs { Pairs }
 import ./program { Program }
 import ./report
@@ -41,7 +40,7 @@ data BadFile { name: Text, error: SyntaxError }
 claim never uses Coverage.record except [machine.Machine.step]
 
 fn read_program(file: cli.File) -> Program {
-  claim if succeeds { numbering.is_right(result) }
+  claim if succeeds { result.is_well_formed() }
 
   source = io.read_text(file.path(), max_bytes: program.max_source_bytes)
   assembler.assemble(source) catch error { fail BadFile { name: file.text(), error } }

@@ -89,3 +89,23 @@ pub spec fn names(sites: [Site], number: Int, address: Int, variable: Int) -> Bo
     and sites[number].address == address
     and sites[number].variable == variable
 }
+
+pub proof fn assignment_is_listed(program: Program, address: Int, variable: Int) {
+  require is_right(program)
+  claim if program.code.get(address) is some(instruction)
+      and instruction.assigns(program.routines, variable) {
+    program.variables.get(variable) is some(assigned)
+      and any id in assigned.assignments { names(program.assignments, id, address, variable) }
+  }
+
+  if program.code.get(address) is some(:enter(id))
+      and program.routines.get(id) is some(routine)
+      and 0 <= variable - routine.first_local < routine.parameter_count {
+    prove names(
+      program.assignments,
+      routine.first_assignment + (variable - routine.first_local),
+      address,
+      variable,
+    )
+  }
+}

@@ -3,12 +3,17 @@
 // A routine is *open* if there's a way from its start to a return that doesn't assign the variable,
 // and that only calls open routines. No call can assign its caller's local, so for a local, every
 // routine that can return is open.
+part proofs/passages
+
 import ./flow { Flow }
+import ./layout
+import ./numbering
 import ./program { Address, Program, RoutineId, VariableId }
-import ./routes { Detour }
+import ./routes { Detour, Rank }
+import ./steps
 
 // How to get from an instruction to a return.
-type Way = unknown | blocked | by(Address) | here
+type Way = unknown | blocked | by(Address, ProofOnly<Rank>) | here
 
 pub type Passages {
   pub readonly is_open: List<Bool>,
@@ -17,9 +22,24 @@ pub type Passages {
   can_return: List<Bool>,
   ways: List<Way>,
 }
+  claim every routine, is_marked in @may_assign {
+    if is_marked {
+      any id in @assigners { id == routine }
+    }
+  }
+
+// A rank for the way from one instruction to the next, above that of any routine that it calls.
+inline fn way_by(program: Program, ways: [Way], address: Address, next: Address) -> Way {
+  :by(
+    next,
+    proof_only(Rank { height: max(height(ways, next), callee_height(program, ways, address) + 1) }),
+  )
+}
 
 // Until `avoid` is called, every routine that can return is open.
 pub fn Passages.new(program: Program, flow: Flow) -> Passages {
+  proved require flow.describes(program)
+
   var passages = Passages {
     is_open: List.filled(program.routines.size, false),
     may_assign: List.filled(program.routines.size, false),
@@ -35,6 +55,9 @@ pub fn Passages.new(program: Program, flow: Flow) -> Passages {
 
 // Switches to this variable. It only searches the routines that may assign it.
 pub fn Passages.avoid(edit self, program: Program, flow: Flow, variable: VariableId) {
+  proved require flow.describes(program)
+  claim @avoids(program, variable)
+
   while @assigners.pop() is some(routine) {
     @may_assign[routine] = false
     @is_open[routine] = @can_return[routine]
@@ -42,8 +65,22 @@ pub fn Passages.avoid(edit self, program: Program, flow: Flow, variable: Variabl
 
   if not program.is_global(variable) { return }
   assignments = program.variables[variable].assignments.map(id => program.assignments[id].address)
+  prove every address in 0..program.code.size {
+    if steps.assigns(program, address, variable) {
+      any listed in assignments { listed == address }
+    }
+  } by {
+    numbering.assignment_is_listed(program, address, variable)
+  }
+
   var pending = copy assignments
   while pending.pop() is some(address) {
+    invariant every cause in 0..program.code.size {
+      if @is_cause(program, cause, variable) {
+        not @is_unmarked(program, cause) or any waiting in pending { waiting == cause }
+      }
+    }
+
     routine = program.origins[address].routine else continue
     if @may_assign[routine] { continue }
     @may_assign[routine] = true
@@ -64,10 +101,36 @@ fn Passages.search(
   routines: [RoutineId],
   blocked: [Address],
 ) {
+  proved require flow.describes(program)
+  proved require every id in 0..@may_assign.size {
+    if @may_assign[id] {
+      any listed in routines { listed == id }
+    }
+  }
+
+  proved require every address in blocked { program.code.get(address) is not some(:leave(_)) }
+  claim @may_assign == old @may_assign
+  claim @has_sound_ways(program)
+  claim every address in blocked { not @has_way(address) }
+
   var queue = Deque<Address>()
-  for id in routines {
+  for done, id in routines {
+    invariant every queued in queue.items() {
+      @has_way(queued) and flow.exits.get(queued) is some(:leave(_))
+    }
+
+    invariant every reset in routines[..done] {
+      @is_open.get(reset) == false and every address in 0..@ways.size {
+        if layout.is_in(program, address, reset) { @is_reset(program, address) }
+      }
+    }
+
     @is_open[id] = false
     for address in program.routines[id].start..program.routines[id].end {
+      invariant every queued in queue.items() {
+        @has_way(queued) and flow.exits.get(queued) is some(:leave(_))
+      }
+
       if flow.exits[address] is :leave(_) {
         @ways[address] = :here
         queue.push_back(address)
@@ -77,12 +140,24 @@ fn Passages.search(
     }
   }
 
+  prove every address in 0..@ways.size {
+    if @is_searched(program, address) { @is_reset(program, address) }
+  }
+
   for address in blocked { @ways[address] = :blocked }
 
+  prove every address in 0..@ways.size {
+    if @is_searched(program, address) { @is_reset(program, address) or @ways[address] is :blocked }
+  }
+
   while queue.pop_front() is some(address) {
+    invariant @is_searching(program, queue.items(), blocked)
+
     flow.each_before(address, @is_open, before => {
+      invariant @is_searching(program, queue.items(), blocked) and @has_way(address)
+
       if @ways[before] is :unknown {
-        @ways[before] = :by(address)
+        @ways[before] = way_by(program, @ways, before, address)
         queue.push_back(before)
       }
     })
@@ -90,8 +165,10 @@ fn Passages.search(
     :enter(routine) = program.code[address] else continue
     @is_open[routine] = true
     for call in flow.calls_of[routine] {
-      if @ways[call] is :unknown and @ways[call + 1] is :by(_) | :here {
-        @ways[call] = :by(call + 1)
+      invariant @is_searching(program, queue.items(), blocked)
+
+      if @ways[call] is :unknown and @ways[call + 1] is :by(_, _) | :here {
+        @ways[call] = way_by(program, @ways, call, call + 1)
         queue.push_back(call)
       }
     }
@@ -100,26 +177,66 @@ fn Passages.search(
 
 // Returns a detour for each routine that may assign the variable, and that these steps or the
 // detours themselves step over.
-pub fn Passages.detours(self, program: Program, steps: [Address]) -> List<Detour> {
-  var routines = Set.of(@stepped_over(program, steps)), pending = routines.keys()
+pub fn Passages.detours(
+  self,
+  program: Program,
+  variable: VariableId,
+  path: [Address],
+) -> List<Detour> {
+  proved require program.is_well_formed() and @avoids(program, variable)
+  claim every detour in result {
+    detour.is_allowed(program) and detour.avoids(program, variable)
+  }
+
+  claim routes.never_circle(program, result)
+  claim if variable < program.global_count {
+    routes.has_detours(program, path, result, variable)
+      and every detour in result { routes.has_detours(program, detour.steps, result, variable) }
+  }
+
+  proof unmarked_cannot_assign(self, program, variable, program.routines.size)
+  var needed = Set.of(@stepped_over(program, path)), pending = needed.keys()
   var detours = List<Detour>()
   while detours.size < pending.size {
-    routine = pending[detours.size]
-    way = @way_through(program, routine)
-    for callee in @stepped_over(program, way) {
-      if routines.add(callee) { pending.push(callee) }
+    invariant detours.size <= pending.size
+    invariant every routine in needed { pending.has(routine) }
+    invariant @has_all_passed(program, path, needed)
+    invariant every i, detour in detours {
+      detour.routine == pending[i]
+        and @is_detour(program, detour)
+        and @has_all_passed(program, detour.steps, needed)
     }
 
-    detours.push(Detour { routine, steps: way })
+    detour = @detour(program, pending[detours.size])
+    for callee in @stepped_over(program, detour.steps) {
+      if needed.add(callee) { pending.push(callee) }
+    }
+
+    detours.push(detour)
+  }
+
+  prove every routine in needed {
+    any detour in detours { detour.routine == routine }
+  }
+
+  prove every detour in detours { @has_all_passed(program, detour.steps, needed) }
+  prove every routine in 0..program.routines.size {
+    if variable < program.global_count and steps.can_assign(program, routine, variable) {
+      @is_marked(routine)
+    }
   }
 
   detours
 }
 
-fn Passages.stepped_over(self, program: Program, steps: [Address]) -> List<RoutineId> {
+fn Passages.stepped_over(self, program: Program, path: [Address]) -> List<RoutineId> {
+  claim every routine: RoutineId {
+    if steps.passes(program, path, routine) and @is_marked(routine) { result.has(routine) }
+  }
+
   var routines = List<RoutineId>()
-  for i in 1..steps.size {
-    if steps[i] == steps[i - 1] + 1 and program.code[steps[i - 1]] is :call(routine, _) {
+  for i in 1..path.size {
+    if path[i] == path[i - 1] + 1 and program.code[path[i - 1]] is :call(routine, _) {
       if @may_assign[routine] { routines.push(routine) }
     }
   }
@@ -128,15 +245,25 @@ fn Passages.stepped_over(self, program: Program, steps: [Address]) -> List<Routi
 }
 
 // Returns the way from a routine's start to one of its returns.
-fn Passages.way_through(self, program: Program, routine: RoutineId) -> List<Address> {
+fn Passages.detour(self, program: Program, routine: RoutineId) -> Detour {
   require @may_assign[routine], @is_open[routine]
+  proved require program.is_well_formed() and @has_sound_ways(program)
+  claim result.routine == routine and @is_detour(program, result)
 
-  var address = program.routines[routine].start
-  var way: List<Address> = [address]
-  while @ways[address] is :by(next) {
+  start = program.routines[routine].start
+  var address = start, way: List<Address> = [start]
+  while @ways[address] is :by(next, _) {
+    invariant way.size > 0 and way[0] == start and way[way.size - 1] == address
+    invariant every i in 1..way.size { steps.goes_on(program, way[i - 1], way[i]) }
+    invariant every step in way {
+      @has_way(step)
+        and layout.is_in(program, step, routine)
+        and height(@ways, step) <= height(@ways, start)
+    }
+
     way.push(next)
     address = next
   }
 
-  way
+  Detour { routine, steps: way, rank: proof_only(Rank { height: height(@ways, start) }) }
 }

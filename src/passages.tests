@@ -43,8 +43,8 @@ test "a routine is open if some way through it leaves the variable alone" {
 
   passages.avoid(assembled, graph, 0)
   expect open_routines(assembled, passages) == "sometimes recursive"
-  expect passages.way_through(assembled, 0).map(at => assembled.origins[at].line) == [3, 4, 7]
-  expect passages.way_through(assembled, 2).map(at => assembled.origins[at].line)
+  expect passages.detour(assembled, 0).steps.map(at => assembled.origins[at].line) == [3, 4, 7]
+  expect passages.detour(assembled, 2).steps.map(at => assembled.origins[at].line)
     == [11, 12, 16, 17]
 
   passages.avoid(assembled, graph, each(1, 2))  // These are h, and the first n.

@@ -4,6 +4,9 @@
 // instruction, which stands for whatever a test may do. The routines follow, each from its `:enter`
 // to the `:leave` of its `end` line. Everything is numbered from 0, in the order of the source.
 
+import ./layout
+import ./numbering
+
 pub type Address = u32  // A position in the code.
 pub type RoutineId = u32
 pub type VariableId = u32    // The globals come first, and then each routine's locals.
@@ -106,6 +109,10 @@ pub data Program {
   assignments: List<Site> = [],
   reads: List<Site> = [],
   global_count: u32 = 0,
+}
+
+pub spec fn Program.is_well_formed(self) -> Bool {
+  numbering.is_right(self) and numbering.is_settled(self) and layout.is_right(self)
 }
 
 pub fn Program.is_global(self, variable: VariableId) -> Bool { variable < @global_count }

@@ -1,8 +1,45 @@
 // A way for a value to get from its assignment to a read.
 import ./program { Address, Program, RoutineId, VariableId }
+import ./steps
 
 // A way from a routine's start to a return.
-pub data Detour { routine: RoutineId, steps: List<Address> }
+pub data Detour { routine: RoutineId, steps: List<Address>, rank: ProofOnly<Rank> }
+
+// A detour only passes the detours of lower ranks, which shows that they never go in a circle.
+pub spec data Rank { height: Int }
+
+pub spec fn Detour.avoids(self, program: Program, variable: Int) -> Bool {
+  every step in @steps { not steps.assigns(program, step, variable) }
+}
+
+pub spec fn Detour.is_allowed(self, program: Program) -> Bool {
+  @steps.size > 0
+    and program.routines.get(@routine)?.start == @steps[0]
+    and every i in 1..@steps.size { steps.goes_on(program, @steps[i - 1], @steps[i]) }
+    and program.code.get(@steps[@steps.size - 1]) is some(:leave(_))
+}
+
+// Each call that the path passes has a detour, unless it has no way to assign the variable.
+pub spec fn has_detours(
+  program: Program,
+  path: [Address],
+  detours: [Detour],
+  variable: Int,
+) -> Bool {
+  every routine in 0..program.routines.size {
+    if steps.passes(program, path, routine) and steps.can_assign(program, routine, variable) {
+      any detour in detours { detour.routine == routine }
+    }
+  }
+}
+
+pub spec fn never_circle(program: Program, detours: [Detour]) -> Bool {
+  every outer in detours {
+    every inner in detours {
+      if steps.passes(program, outer.steps, inner.routine) { inner.rank.height < outer.rank.height }
+    }
+  }
+}
 
 // The steps list every instruction from the assignment to the read, but not those of a call that
 // returns on the way. If such a call could assign the variable, its routine has a detour. Each

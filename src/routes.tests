@@ -6,6 +6,6 @@ test "the check refuses a route or a detour that passes an assignment" {
   expect Route { steps: [1, 2, 3], detours: [] }.avoids(assembled, 0)
   expect not Route { steps: [1, 2, 3, 4], detours: [] }.avoids(assembled, 0)
   expect not Route { steps: [3], detours: [] }.avoids(assembled, 0)
-  detour = Detour { routine: 0, steps: [each(1, 3, 4), 5] }
+  detour = Detour { routine: 0, steps: [each(1, 3, 4), 5], rank: proof_only(Rank { height: 0 }) }
   expect not Route { steps: [1, 2], detours: [detour] }.avoids(assembled, 0)
 }

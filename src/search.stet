@@ -45,8 +45,12 @@ pub type Search {
   variable: VariableId? = none,
   trail: Trail,
 }
+  claim @flow.describes(@program)
+  claim if @variable is some(variable) { @passages.avoids(@program, variable) }
 
 pub fn Search.new(program: Program, flow: Flow) -> Search {
+  proved require flow.describes(program)
+
   passages = Passages.new(program, flow)
   is_reachable = flow.reachable(program, passages.is_open)
   trail = Trail { marks: List.filled(program.code.size, Mark {}) }
@@ -89,7 +93,7 @@ pub fn Search.route_to(self, read: ReadId) -> Route {
 
   steps.push(@trail.steps[0].address)
   steps.reverse()
-  detours = @passages.detours(@program, steps)
+  detours = @passages.detours(@program, site.variable, steps)
   route = Route { steps, detours }
   if not route.avoids(@program, site.variable) { panic("a route passes another assignment") }
   route
