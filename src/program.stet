@@ -119,11 +119,3 @@ pub fn Program.is_global(self, variable: VariableId) -> Bool { variable < @globa
 
 // The `:test` instruction follows the globals' assignments.
 pub fn Program.test_address(self) -> Address { @global_count }
-
-pub fn Program.assigns(self, address: Address, variable: VariableId) -> Bool {
-  match @code[address] {
-    :move(target, _) | :compute(target, _, _, _) | :receive(target) => target.variable == variable
-    :enter(id) => 0 <= Int(variable) - @routines[id].first_local < @routines[id].parameter_count
-    :branch(_, _, _, _) | :jump(_) | :call(_, _) | :leave(_) | :test => false
-  }
-}

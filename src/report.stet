@@ -4,7 +4,7 @@ import printf
 import ./coverage { Coverage }
 import ./machine { Failure }
 import ./pairs { Pair, Pairs }
-import ./program { Address, AssignmentId, Program }
+import ./program { Address, Program }
 import ./routes { Route }
 import ./search { Search }
 
@@ -20,12 +20,11 @@ pub fn missing(
   edit search: Search,
   add: fn([u8]) fails io.Error,
 ) {
-  var searched: AssignmentId? = none, text = ""
+  var text = ""
   for bit, pair in coverage.pairs.all {
     if coverage.is_covered(bit) { continue }
-    if searched != pair.assignment {
+    if search.source != pair.assignment {
       search.from(pair.assignment, _ => {})
-      searched = pair.assignment
     }
 
     text.clear()

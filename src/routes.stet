@@ -1,5 +1,5 @@
 // A way for a value to get from its assignment to a read.
-import ./program { Address, Program, RoutineId, VariableId }
+import ./program { Address, Program, RoutineId }
 import ./steps
 
 // A way from a routine's start to a return.
@@ -46,9 +46,40 @@ pub spec fn never_circle(program: Program, detours: [Detour]) -> Bool {
 // routine has at most one, since writing out nested calls could take exponential space.
 pub data Route { steps: List<Address>, detours: List<Detour> }
 
-// The last step may assign the variable, because an instruction reads first.
-pub fn Route.avoids(self, program: Program, variable: VariableId) -> Bool {
+// These are rules 3 and 4 of NOTES.md, for the route of one pair.
+pub spec fn Route.is_right(self, program: Program, assignment: Int, read: Int) -> Bool {
+  program.assignments.get(assignment) is some(from)
+    and program.reads.get(read) is some(to)
+    and from.variable == to.variable
+    and @steps.first() == from.address
+    and @steps.last() == to.address
+    and @avoids(program, from.variable)
+    and @is_allowed(program, from.variable)
+    and never_circle(program, @detours)
+}
+
+// The last step may assign the variable, because an instruction reads first. A local needs no
+// detours, since no call can change its caller's locals.
+pub spec fn Route.avoids(self, program: Program, variable: Int) -> Bool {
   @steps.size >= 2
-    and @steps[1..@steps.size - 1].all(step => not program.assigns(step, variable))
-    and @detours.all(detour => detour.steps.all(step => not program.assigns(step, variable)))
+    and every i in 1..@steps.size - 1 { not steps.assigns(program, @steps[i], variable) }
+    and every detour in @detours { detour.avoids(program, variable) }
+    and if variable < program.global_count {
+      has_detours(program, @steps, @detours, variable)
+        and every detour in @detours { has_detours(program, detour.steps, @detours, variable) }
+    }
+}
+
+// Each step is one that the code can take, and a local's stay in one call. A route never returns
+// once it has gone into a routine, so it can't return to the wrong caller.
+pub spec fn Route.is_allowed(self, program: Program, variable: Int) -> Bool {
+  every i in 1..@steps.size {
+    steps.goes_on(program, @steps[i - 1], @steps[i])
+      or (variable < program.global_count and steps.goes_back(program, @steps[i - 1], @steps[i]))
+      or (variable < program.global_count
+        and steps.goes_in(program, @steps[i - 1], @steps[i])
+        and every later in i..@steps.size - 1 {
+          program.code.get(@steps[later]) is not some(:leave(_))
+        })
+  } and every detour in @detours { detour.is_allowed(program) }
 }

@@ -5,10 +5,14 @@
 // routine that's called. But once the search has gone into a routine it never returns from it,
 // since that could take it to the wrong caller. It gets past that call by stepping over it, if the
 // routine is open (see passages.stet).
+part proofs/search
+
 import ./flow { Flow }
+import ./numbering
 import ./passages { Passages }
 import ./program { Address, AssignmentId, Program, ReadId, VariableId }
 import ./routes { Route }
+import ./steps
 
 // What's known about an instruction. Each `_in` field has the last round in which it was true, so
 // starting a new round clears them all, and a search costs only as much as it visits.
@@ -38,18 +42,29 @@ type Trail {
 }
 
 pub type Search {
-  program: read Program,
+  pub readonly program: read Program,
   flow: read Flow,
   passages: Passages,
   pub readonly is_reachable: List<Bool>,
+  pub readonly source: AssignmentId? = none,  // This is where the latest search started.
   variable: VariableId? = none,
   trail: Trail,
 }
   claim @flow.describes(@program)
-  claim if @variable is some(variable) { @passages.avoids(@program, variable) }
+  claim every mark in @trail.marks { mark.reads_in <= @trail.variable_round }
+  claim if @variable is some(variable) {
+    @passages.avoids(@program, variable) and @trail.is_marked_for(@program, variable)
+  }
+  claim if @source is some(assignment) {
+    @program.assignments.get(assignment) is some(site)
+      and @variable == site.variable
+      and @trail.steps.first()?.address == site.address
+      and @trail.has_sound_steps(@program, site.variable)
+  }
 
 pub fn Search.new(program: Program, flow: Flow) -> Search {
   proved require flow.describes(program)
+  claim identical(result.program, program)
 
   passages = Passages.new(program, flow)
   is_reachable = flow.reachable(program, passages.is_open)
@@ -60,6 +75,10 @@ pub fn Search.new(program: Program, flow: Flow) -> Search {
 // Calls `found` once with each read that this assignment can reach. It's quickest to search from
 // all of one variable's assignments together.
 pub fn Search.from(edit self, assignment: AssignmentId, found: fn(ReadId)) {
+  claim identical(@program, old @program)
+  claim @source == assignment or @source is none
+
+  @source = none
   site = @program.assignments[assignment]
   if not @is_reachable[site.address] { return }
   if @variable != site.variable { @switch_to(site.variable) }
@@ -68,6 +87,7 @@ pub fn Search.from(edit self, assignment: AssignmentId, found: fn(ReadId)) {
   @trail.round += 1
   @trail.steps.clear()
   @trail.steps.push(Step { address: site.address, is_inside: false, previous: 0 })
+  @source = assignment
   var at = 0
   while at < @trail.steps.size {
     if at == 0 or not @trail.assigns(@trail.steps[at].address) { @go_on(at, found) }
@@ -77,29 +97,50 @@ pub fn Search.from(edit self, assignment: AssignmentId, found: fn(ReadId)) {
 
 // Returns a route to a read that the latest search found.
 pub fn Search.route_to(self, read: ReadId) -> Route {
-  claim result.avoids(@program, @program.reads[read].variable)
+  claim @source is some(assignment) and result.is_right(@program, assignment, read)
 
   site = @program.reads[read]
-  mark = @trail.marks[site.address]
-  if @variable != site.variable or mark.visited_in != @trail.round {
+  var at = @trail.marks[site.address].found_by
+  if @source is none
+      or @variable != site.variable
+      or at == 0
+      or @trail.steps.get(at)?.address != site.address {
     panic("the latest search didn't find this read")
   }
 
-  var steps = List<Address>(), at = mark.found_by
+  // The path is collected backward.
+  var path: List<Address> = [site.address]
   while at != 0 {
-    steps.push(@trail.steps[at].address)
+    invariant at < @trail.steps.size
+      and path.first() == site.address
+      and path.last() == @trail.steps[at].address
+    invariant at != 0 or path.size >= 2
+    invariant every i in 1..path.size {
+      (i == path.size - 1 and at == 0) or not steps.assigns(@program, path[i], site.variable)
+    }
+
+    invariant if @trail.steps[at].is_inside { never_returns(@program, path[1..]) }
+    invariant every i in 1..path.size {
+      steps.goes_on(@program, path[i], path[i - 1])
+        or (@trail.is_global and steps.goes_back(@program, path[i], path[i - 1]))
+        or (@trail.is_global
+          and steps.goes_in(@program, path[i], path[i - 1])
+          and never_returns(@program, path[1..i]))
+    }
+
     at = @trail.steps[at].previous
+    path.push(@trail.steps[at].address)
   }
 
-  steps.push(@trail.steps[0].address)
-  steps.reverse()
-  detours = @passages.detours(@program, site.variable, steps)
-  route = Route { steps, detours }
-  if not route.avoids(@program, site.variable) { panic("a route passes another assignment") }
-  route
+  path.reverse()
+  detours = @passages.detours(@program, site.variable, path)
+  Route { steps: path, detours }
 }
 
 fn Search.switch_to(edit self, id: VariableId) {
+  proved require @source is none
+  claim @variable == id and @source is none and identical(@program, old @program)
+
   @variable = id
   @passages.avoid(@program, @flow, id)
   edit trail = @trail
@@ -107,6 +148,16 @@ fn Search.switch_to(edit self, id: VariableId) {
   trail.variable_round += 1
 
   variable = @program.variables[id]
+  prove every address in 0..@program.code.size {
+    if steps.assigns(@program, address, id) {
+      any listed in variable.assignments {
+        numbering.names(@program.assignments, listed, address, id)
+      }
+    }
+  } by {
+    numbering.assignment_is_listed(@program, address, id)
+  }
+
   for assignment in variable.assignments {
     trail.marks[@program.assignments[assignment].address].assigns_in = trail.variable_round
   }
@@ -134,6 +185,11 @@ fn Search.switch_to(edit self, id: VariableId) {
 }
 
 inline fn Search.go_on(edit self, at: Size, found: fn(ReadId)) {
+  proved require @source is not none
+    and @variable is some(variable)
+    and @trail.steps.get(at) is some(step)
+    and (at == 0 or not steps.assigns(@program, step.address, variable))
+
   edit trail = @trail
   Step { address, is_inside, .. } = trail.steps[at]
   @flow.each_after(address, @passages.is_open, next => trail.visit(at, next, is_inside, found))

@@ -43,3 +43,21 @@ pub spec fn passes(program: Program, path: [Address], routine: Int) -> Bool {
       and callee == routine
   }
 }
+
+// The step goes into a routine, from a call of it or from the test.
+pub spec fn goes_in(program: Program, from: Int, to: Int) -> Bool {
+  match program.code.get(from) {
+    some(:call(callee, _)) => program.routines.get(callee)?.start == to
+    some(:test) => any routine in program.routines { routine.is_entry and routine.start == to }
+    else => false
+  }
+}
+
+// The step returns from a routine, to just after a call of it or to the test.
+pub spec fn goes_back(program: Program, from: Int, to: Int) -> Bool {
+  program.code.get(from) is some(:leave(_))
+    and program.origins.get(from) is some(origin)
+    and origin.routine is some(id)
+    and ((program.code.get(to - 1) is some(:call(callee, _)) and callee == id)
+      or (to == program.global_count and program.routines.get(id)?.is_entry == true))
+}

@@ -1,0 +1,31 @@
+// The terms that the claims in search.stet use.
+part of search
+
+spec fn Trail.is_marked_for(self, program: Program, variable: Int) -> Bool {
+  @is_global == (variable < program.global_count) and every address, mark in @marks {
+    (if steps.assigns(program, address, variable) { mark.assigns_in == @variable_round })
+      and if mark.reads_in == @variable_round {
+        numbering.names(program.reads, mark.read, address, variable)
+      }
+  }
+}
+
+// Each step follows an earlier one, which is the first or else doesn't assign the variable.
+spec fn Trail.has_sound_steps(self, program: Program, variable: Int) -> Bool {
+  every i in 1..@steps.size {
+    @steps[i].previous < i
+      and (@steps[i].previous == 0
+        or not steps.assigns(program, @steps[@steps[i].previous].address, variable))
+      and can_follow(program, @is_global, @steps[@steps[i].previous], @steps[i])
+  }
+}
+
+spec fn can_follow(program: Program, is_global: Bool, from: Step, to: Step) -> Bool {
+  (steps.goes_on(program, from.address, to.address) and to.is_inside == from.is_inside)
+    or (is_global and steps.goes_in(program, from.address, to.address) and to.is_inside)
+    or (is_global and steps.goes_back(program, from.address, to.address) and not from.is_inside)
+}
+
+spec fn never_returns(program: Program, path: [Address]) -> Bool {
+  every step in path { program.code.get(step) is not some(:leave(_)) }
+}
