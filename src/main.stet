@@ -34,6 +34,7 @@ const exit_pairs_missing: u8 = 1
 const exit_bad_input: u8 = 2
 const exit_test_failed: u8 = 3
 
+data TestFile { name: Text, tests: List<Test> }
 data BadFile { name: Text, error: SyntaxError }
 
 // Nothing but a statement that runs can cover a pair.
@@ -46,9 +47,10 @@ fn read_program(file: cli.File) -> Program {
   assembler.assemble(source) catch error { fail BadFile { name: file.text(), error } }
 }
 
-fn read_tests(file: cli.File, assembled: Program) -> List<Test> {
+fn read_tests(file: cli.File, assembled: Program) -> TestFile {
   source = io.read_text(file.path())
-  suite.parse(source, assembled) catch error { fail BadFile { name: file.text(), error } }
+  tests = suite.parse(source, assembled) catch error { fail BadFile { name: file.text(), error } }
+  TestFile { name: file.text(), tests }
 }
 
 fn list(program_file: cli.File) -> u8 {
@@ -60,6 +62,42 @@ fn list(program_file: cli.File) -> u8 {
   exit_ok
 }
 
+// Reports each test that fails, and returns how many did.
+fn run_tests(
+  assembled: Program,
+  suites: [TestFile],
+  max_steps: Int?,
+  edit seen: Coverage,
+  add: fn([u8]) fails io.Error,
+) -> Int {
+  proved require assembled.is_well_formed()
+
+  // Unless the output is lost, it makes a run for each test of each file, whichever of them fail.
+  claim if succeeds {
+    machine.run.calls.size == suites.sum(file => file.tests.size)
+  }
+
+  claim if succeeds { (result > 0) == machine.run failed _ }
+
+  var failed_count = 0
+  for index, file in suites {
+    invariant machine.run.calls.size == suites[..index].sum(earlier => earlier.tests.size)
+    invariant failed_count >= 0 and (failed_count > 0) == machine.run failed _
+
+    for done, test in file.tests {
+      invariant machine.run.calls.size == suites[..index].sum(earlier => earlier.tests.size) + done
+      invariant failed_count >= 0 and (failed_count > 0) == machine.run failed _
+
+      machine.run(assembled, test, max_steps, edit seen) catch failure {
+        failed_count += 1
+        add(report.failure(assembled, file.name, test.name, failure))
+      }
+    }
+  }
+
+  failed_count
+}
+
 fn cover(program_file: cli.File, test_files: [cli.File], options: CoverOptions) -> u8 {
   assembled = read_program(program_file)
   suites = test_files.map(file => read_tests(file, assembled))
@@ -68,17 +106,9 @@ fn cover(program_file: cli.File, test_files: [cli.File], options: CoverOptions) 
   table = Pairs.new(assembled, edit finder)
   var seen = Coverage.new(table, assembled.reads.size), failed_count = 0
   io.with_stdout(add => {
-    for index, file in test_files {
-      for test in suites[index] {
-        machine.run(assembled, test, options.max_steps, edit seen) catch failure {
-          failed_count += 1
-          add(report.failure(assembled, file.text(), test.name, failure))
-        }
-      }
-    }
-
+    failed_count = run_tests(assembled, suites, options.max_steps, edit seen, add)
     report.missing(assembled, seen, edit finder, add)
-    add(report.totals(suites.sum(tests => tests.size), failed_count, seen))
+    add(report.totals(suites.sum(file => file.tests.size), failed_count, seen))
   })
 
   if failed_count > 0 { return exit_test_failed }

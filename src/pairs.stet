@@ -5,6 +5,12 @@ import ./search { Search }
 
 pub data Pair { assignment: AssignmentId, read: ReadId }
 
+pub spec fn Pair.has_one_variable(self, program: Program) -> Bool {
+  program.assignments.get(@assignment) is some(from)
+    and program.reads.get(@read) is some(to)
+    and from.variable == to.variable
+}
+
 pub data Row { start: Size, end: Size } where start <= end
 
 pub data Pairs {
@@ -13,6 +19,10 @@ pub data Pairs {
 }
 
 pub fn Pairs.new(program: Program, edit search: Search) -> Pairs {
+  proved require identical(search.program, program)
+  claim identical(search.program, program)
+  claim every pair in result.all { pair.has_one_variable(program) }
+
   var pairs = Pairs {
     all: [],
     rows: List.filled(program.assignments.size, Row { start: 0, end: 0 }),
@@ -21,7 +31,8 @@ pub fn Pairs.new(program: Program, edit search: Search) -> Pairs {
   for variable in program.variables {
     for assignment in variable.assignments {
       start = pairs.all.size
-      search.from(assignment, read => pairs.all.push(Pair { assignment, read }))
+      search.from(assignment)
+      for read in search.found() { pairs.all.push(Pair { assignment, read }) }
       pairs.all[start..].sort_by_int(pair => pair.read)
       pairs.rows[assignment] = Row { start, end: pairs.all.size }
     }

@@ -9,6 +9,8 @@ import ./routes { Route }
 import ./search { Search }
 
 pub fn list(program: Program, pairs: Pairs, is_reachable: [Bool], add: fn([u8]) fails io.Error) {
+  proved require every pair in pairs.all { pair.has_one_variable(program) }
+
   for pair in pairs.all { add("{describe(program, pair)}\n") }
   add(left_out(program, is_reachable))
   add("{pairs.all.size.with_noun("pair", "pairs")}\n")
@@ -20,24 +22,36 @@ pub fn missing(
   edit search: Search,
   add: fn([u8]) fails io.Error,
 ) {
+  proved require identical(search.program, program)
+
+  // Each pair that isn't covered gets a route, and no other pair does.
+  claim before write_missing(_, pair, _, _) {
+    any bit, listed in coverage.pairs.all { listed == pair and not coverage.is_covered(bit) }
+  }
+
+  claim if succeeds {
+    every bit, listed in coverage.pairs.all {
+      coverage.is_covered(bit) or write_missing(pair: listed) called
+    }
+  }
+
   var text = ""
   for bit, pair in coverage.pairs.all {
     if coverage.is_covered(bit) { continue }
-    if search.source != pair.assignment {
-      search.from(pair.assignment, _ => {})
-    }
+    if search.source != pair.assignment { search.from(pair.assignment) }
 
     text.clear()
-    text.add("missing {describe(program, pair)}\n")
-    write_route(program, search.route_to(pair.read), edit text)
-    text.add("\n")
+    write_missing(program, pair, search.route_to(pair.read), edit text)
     add(text)
   }
 
   add(left_out(program, search.is_reachable))
 }
 
-fn write_route(program: Program, route: Route, edit text: Text) {
+fn write_missing(program: Program, pair: Pair, route: Route, edit text: Text) {
+  proved require route.is_right(program, pair.assignment, pair.read)
+
+  text.add("missing {describe(program, pair)}\n")
   write_line(program, "assign", route.steps[0], edit text)
   write_turns(program, route.steps, edit text)
   write_line(program, "read", route.steps[route.steps.size - 1], edit text)
@@ -46,6 +60,8 @@ fn write_route(program: Program, route: Route, edit text: Text) {
     write_turns(program, detour.steps, edit text)
     write_line(program, "return", detour.steps[detour.steps.size - 1], edit text)
   }
+
+  text.add("\n")
 }
 
 // Writes the branches, calls and returns, since the steps between those leave no choice.
@@ -98,6 +114,14 @@ pub fn totals(test_count: Int, failed_count: Int, coverage: Coverage) -> Text {
 }
 
 fn describe(program: Program, pair: Pair) -> Text {
+  proved require pair.has_one_variable(program)
+
+  // It names the variable that's read, and the lines of the pair's own two sites.
+  spec name = program.variables[program.reads[pair.read].variable].name
+  spec assigned_at = program.origins[program.assignments[pair.assignment].address].line
+  spec read_at = program.origins[program.reads[pair.read].address].line
+  claim result == "{name}: line {assigned_at} -> line {read_at}"
+
   assignment = program.assignments[pair.assignment]
   from = program.origins[assignment.address].line
   to = program.origins[program.reads[pair.read].address].line

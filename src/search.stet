@@ -36,6 +36,7 @@ data Step { address: Address, is_inside: Bool, previous: u32 }
 type Trail {
   marks: List<Mark>,
   steps: List<Step> = [],
+  found: List<ReadId> = [],
   is_global: Bool = false,
   variable_round: u32 = 0,
   round: u32 = 0,
@@ -72,13 +73,17 @@ pub fn Search.new(program: Program, flow: Flow) -> Search {
   Search { program, flow, passages, is_reachable, trail }
 }
 
-// Calls `found` once with each read that this assignment can reach. It's quickest to search from
-// all of one variable's assignments together.
-pub fn Search.from(edit self, assignment: AssignmentId, found: fn(ReadId)) {
+// Finds the reads that this assignment can reach. It's quickest to search from all of one
+// variable's assignments together.
+pub fn Search.from(edit self, assignment: AssignmentId) {
   claim identical(@program, old @program)
   claim @source == assignment or @source is none
+  claim every read in @found() {
+    @program.reads.get(read)?.variable == @program.assignments[assignment].variable
+  }
 
   @source = none
+  @trail.found.clear()
   site = @program.assignments[assignment]
   if not @is_reachable[site.address] { return }
   if @variable != site.variable { @switch_to(site.variable) }
@@ -90,10 +95,15 @@ pub fn Search.from(edit self, assignment: AssignmentId, found: fn(ReadId)) {
   @source = assignment
   var at = 0
   while at < @trail.steps.size {
-    if at == 0 or not @trail.assigns(@trail.steps[at].address) { @go_on(at, found) }
+    invariant every read in @trail.found { @program.reads.get(read)?.variable == site.variable }
+
+    if at == 0 or not @trail.assigns(@trail.steps[at].address) { @go_on(at) }
     at += 1
   }
 }
+
+// Returns each read that the latest search found, once.
+pub fn Search.found(self) -> [ReadId] { @trail.found }
 
 // Returns a route to a read that the latest search found.
 pub fn Search.route_to(self, read: ReadId) -> Route {
@@ -184,7 +194,7 @@ fn Search.switch_to(edit self, id: VariableId) {
   }
 }
 
-inline fn Search.go_on(edit self, at: Size, found: fn(ReadId)) {
+inline fn Search.go_on(edit self, at: Size) {
   proved require @source is not none
     and @variable is some(variable)
     and @trail.steps.get(at) is some(step)
@@ -192,28 +202,22 @@ inline fn Search.go_on(edit self, at: Size, found: fn(ReadId)) {
 
   edit trail = @trail
   Step { address, is_inside, .. } = trail.steps[at]
-  @flow.each_after(address, @passages.is_open, next => trail.visit(at, next, is_inside, found))
+  @flow.each_after(address, @passages.is_open, next => trail.visit(at, next, is_inside))
   if not trail.is_global { return }
 
   routines = @program.routines
-  @flow.each_callee(address, routine => trail.visit(at, routines[routine].start, true, found))
+  @flow.each_callee(address, routine => trail.visit(at, routines[routine].start, true))
   if not is_inside and @flow.exits[address] is :leave(routine) {
-    if routines[routine].is_entry { trail.visit(at, @program.test_address(), false, found) }
+    if routines[routine].is_entry { trail.visit(at, @program.test_address(), false) }
     for call in @flow.calls_of[routine] {
-      if @is_reachable[call] { trail.visit(at, call + 1, false, found) }
+      if @is_reachable[call] { trail.visit(at, call + 1, false) }
     }
   }
 }
 
 fn Trail.assigns(self, address: Address) -> Bool { @marks[address].assigns_in == @variable_round }
 
-inline fn Trail.visit(
-  edit self,
-  previous: Size,
-  address: Address,
-  is_inside: Bool,
-  found: fn(ReadId),
-) {
+inline fn Trail.visit(edit self, previous: Size, address: Address, is_inside: Bool) {
   edit mark = @marks[address]
   if is_inside or not @is_global {
     if mark.live_in != @variable_round or mark.visited_in == @round { return }
@@ -225,7 +229,7 @@ inline fn Trail.visit(
 
   if mark.reads_in == @variable_round and mark.visited_in != @round {
     mark.found_by = u32(@steps.size)
-    found(mark.read)
+    @found.push(mark.read)
   }
 
   mark.visited_in = @round
