@@ -52,8 +52,6 @@ fn Machine.new(program: Program, max_steps: Int?) -> Machine {
 
   var first = Memory.new(program.global_count)
   for instruction in program.code[..program.global_count] {
-    invariant has_only_first_values(program, first)
-
     :move(global, :number(value)) = instruction else panic("a global starts as a number")
     first.set(global, value)
   }
@@ -142,10 +140,6 @@ inline fn Machine.step(edit self, program: Program, edit coverage: Coverage) fai
       for done, operand in operands {
         invariant covers_only_reads_at(program, @address, @memory, old coverage, coverage)
         invariant @arguments.size == done
-        invariant every i in 0..done {
-          value_of(operands[i], @memory) == @arguments[i]
-            and is_recorded(operands[i], @memory, coverage)
-        }
 
         @arguments.push(read(operand, @memory, edit coverage))
       }

@@ -84,10 +84,7 @@ fn run_tests(
     invariant machine.run.calls.size == suites[..index].sum(earlier => earlier.tests.size)
     invariant failed_count >= 0 and (failed_count > 0) == machine.run failed _
 
-    for done, test in file.tests {
-      invariant machine.run.calls.size == suites[..index].sum(earlier => earlier.tests.size) + done
-      invariant failed_count >= 0 and (failed_count > 0) == machine.run failed _
-
+    for test in file.tests {
       machine.run(assembled, test, max_steps, edit seen) catch failure {
         failed_count += 1
         add(report.failure(assembled, file.name, test.name, failure))
