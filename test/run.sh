@@ -38,5 +38,11 @@ done
 expect_exit 2 "$PROGRAM" list missing
 expect_text err 'no such file or folder'
 
+# Lost output mustn't look like full coverage.
+if [ -w /dev/full ]; then
+  expect_exit 2 sh -c '"$PROGRAM" cover dead passing > /dev/full'
+  expect_text err 'standard output'
+fi
+
 expect_exit 0 "$PROGRAM" --help
 expect_text out usage
