@@ -66,22 +66,50 @@ starts with the globals' first values.
       checkout(2000, 1, 0) == 1800
 
 ## What's proved
-- A read covers the pair of itself and the last writer that's stored with the value it gets, and no
-  other pair. No pair starts out covered, and recording one never uncovers another.
-- Assigning a variable stores the value with its writer, and changes nothing else. A call starts with
-  only its parameters assigned, it can't read or change the locals of a call that's waiting, and
-  returning leaves those as they were.
+These hold for every program and test, unless the tool stops with a panic.
 
-These cover the machine's memory and its coverage bits. That each statement hands them the right
-variable and number is only tested.
+**A pair is covered only when its read gets its assignment's value, and always is then.** No pair starts
+out covered, none is ever uncovered, and only a running statement can cover one. A statement covers the
+pair of each read that it makes and that variable's last writer, even if it then fails, and no other.
+An assignment stores its value with itself as the writer, and changes no other variable. A call's
+arguments become its parameters, written by the routine's first line.
 
-**Checked on every run:** no step of a suggested route, or of its `to pass` parts, is another assignment
-to the variable, and every pair that a test exercises is one that was listed. The program stops if
-either check fails.
+**A pair is named by its own variable and lines.** Each assignment's and read's number stands for the
+statement that makes it and the variable that it uses, and each statement has the number and text of
+the line that it was read from. Both ends of a listed pair are of one variable, and the pair's name
+gives that variable and those two lines.
 
-**Only tested:** everything else, by examples and against plain models on random programs. That includes
-that the listed pairs are exactly the possible ones, that each printed route can be followed and has a
-`to pass` for every call that needs one, and the machine's results.
+**Calls keep their locals apart.** A call starts with only its parameters assigned. No statement reads
+or changes a local of a call that's waiting, and a return gives the caller its own back. A new machine
+holds nothing but globals' first values.
+
+**A route never passes another assignment to its variable.** Nor does any of its `to pass` parts. On a
+global's route, each call that's passed has a `to pass`, unless nothing in its routine or in those that
+it calls, at any depth, assigns the variable.
+
+**A route's steps are ones that the code allows.** They lead without a gap from the pair's assignment to
+its read. A local's stay in one call. A global's return only to a call of that routine, or from an entry
+to the test, and never after they've gone into a routine. Each `to pass` goes from its routine's start
+to a return, and none depends on itself.
+
+**`cover` makes as many runs as its files have tests,** whichever of them fail, and works out a route for
+each pair that isn't covered, and for no other.
+
+### Where the proofs stop
+**Checked on every run:** each pair that a test exercises is one that was listed, and the search finds
+each missing pair again when it's asked for the route. The tool stops if either check fails.
+
+**Only tested,** by examples and against plain models on random programs:
+- Reading the source: that a line's words become the right statement, and that a name means the right
+  variable, label or routine.
+- The machine's arithmetic and comparisons, which statement runs next, and that each test gets a new
+  machine and makes the calls that it lists.
+- That the listed pairs are exactly the possible ones, and which lines are left out because no test can
+  get there.
+- That a call which a route passes with no `to pass` can return, and that a test can get to the caller
+  in which a route resumes.
+- The output: turning a route's steps into its printed lines, printing them, the note about lines that
+  are left out, the failures, the totals and the exit codes.
 
 ## Speed
 On one core, the machine ran about 300 million statements a second while recording pairs, or 30 million

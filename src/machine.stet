@@ -25,7 +25,7 @@ type Machine {
 pub fn run(program: Program, test: Test, max_steps: Int?, edit coverage: Coverage) fails Failure {
   proved require numbering.is_right(program)
 
-  // The memory and the coverage only change in the ways that these three claim.
+  // The memory only changes in `new`, `begin` and `step`, whose claims say how.
   claim never uses Memory.set except [Machine.new, Machine.step]
   claim never uses Memory.enter except [Machine.begin, Machine.step]
   claim never uses Memory.leave except [Machine.step]

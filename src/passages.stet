@@ -28,7 +28,8 @@ pub type Passages {
     }
   }
 
-// A rank for the way from one instruction to the next, above that of any routine that it calls.
+// Returns a way on to `next`. Its rank, which is only for proofs, is above that of the way from
+// there, and of the way through any routine that this instruction calls.
 inline fn way_by(program: Program, ways: [Way], address: Address, next: Address) -> Way {
   :by(
     next,

@@ -46,7 +46,8 @@ pub spec fn never_circle(program: Program, detours: [Detour]) -> Bool {
 // routine has at most one, since writing out nested calls could take exponential space.
 pub data Route { steps: List<Address>, detours: List<Detour> }
 
-// These are rules 3 and 4 of NOTES.md, for the route of one pair.
+// These are rules 3 and 4 of NOTES.md, for the route of one pair. They leave out whether a call
+// that has no detour can return.
 pub spec fn Route.is_right(self, program: Program, assignment: Int, read: Int) -> Bool {
   program.assignments.get(assignment) is some(from)
     and program.reads.get(read) is some(to)

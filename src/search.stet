@@ -109,6 +109,7 @@ pub fn Search.found(self) -> [ReadId] { @trail.found }
 pub fn Search.route_to(self, read: ReadId) -> Route {
   claim @source is some(assignment) and result.is_right(@program, assignment, read)
 
+  // A mark may be left from an earlier search, so its step has to be at this read still.
   site = @program.reads[read]
   var at = @trail.marks[site.address].found_by
   if @source is none
