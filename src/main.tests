@@ -247,6 +247,14 @@ test "no test runs unless every file and option is valid" with scenarios {
   })
 }
 
+test "a carriage return after a comment doesn't hide the call that follows it" with scenarios {
+  with_tool(() => {
+    write_file("mixed", "test \"member\"\ncheckout(2000, 1, 0)  # first\rcheckout(1, 0, 0) == 2\n")
+    expect run_command("cover checkout cases mixed")
+      == refusal("mixed:2: a line has to end with LF or CR LF, not CR alone")
+  })
+}
+
 test "a reader that goes away ends the tool with 141" with scenarios {
   with_tool(() => {
     process = start_command("list checkout")
