@@ -18,6 +18,26 @@ test "blank lines, comments, CR LF and a byte-order mark are skipped" {
   expect integers("\u{feff}1\r\n\n  # é\n\t-2 # 3") == [(1, 1), (4, -2)]
 }
 
+table Ending | characters: Str {
+  lf         | "\n"
+  cr_lf      | "\r\n"
+  cr         | "\r"
+}
+
+test "however its lines end, a file is read whole or refused" (lines: List<(Int, Bool, Ending)>) {
+  var source = ""
+  for (number, has_comment, ending) in lines {
+    source += "{number}{if has_comment { " # note" } else { "" }}{ending.characters}"
+  }
+
+  found = integers(source) catch _ {
+    expect lines.any(((_, _, ending)) => ending is :cr)
+    return
+  }
+
+  expect found.map(((_, number)) => number) == lines.map(((number, _, _)) => number)
+}
+
 test "every 64-bit number can be written" (number: Int) {
   expect integers("{number}") == [(1, number)]
 }
