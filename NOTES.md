@@ -32,6 +32,7 @@
 - No test runs unless all the files are valid. Only the first mistake is reported.
 - A program is refused if it has no entry, if a routine reads a local that it never assigns, or if a
   parameter has a global's name.
+- Lines end with LF or CR LF. A file is refused if it has a CR in the middle of a line.
 - Names are ASCII letters, digits and `_`, and don't start with a digit. `global`, `routine`, `entry`,
   `end`, `if`, `goto` and `return` are reserved.
 - `/` rounds toward zero, and `%` has the sign of its left side.

@@ -14,6 +14,12 @@ pub type Line { pub readonly number: Int, scanner: scan.Scanner }
 pub fn each_line(source: Str, handle: fn(edit Line) fails SyntaxError) {
   for index, text in source.trim_prefix("\u{feff}").lines() {
     var line = Line { number: index + 1, scanner: scan.new(text, scan.Comments { line: "#" }) }
+
+    // An editor may show this as two lines, and a comment on the first would hide the second.
+    if text.trim().has('\r') {
+      fail line.error("a line has to end with LF or CR LF, not CR alone")
+    }
+
     if line.is_finished() { continue }
     handle(edit line)
     if not line.is_finished() { fail line.error("expected the end of the line") }
