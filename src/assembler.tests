@@ -67,6 +67,12 @@ test "a mistake in a statement is named, with its line" {
   expect problem("entry f(x); x = 1 + 2 + 3; end") == "2: expected the end of the line"
 }
 
+test "a label or a variable called end is blamed on its own line" {
+  expect problem("entry f(); goto a; end = 1; a:; end") == "3: expected the end of the line"
+  expect problem("entry f(); a:; y = x; end:; x = 1; goto a; end")
+    == "4: expected the end of the line"
+}
+
 test "a damaged program is assembled or refused, with no panic" (position: u16, byte: u8?) {
   var source = copy sample.bytes
   index = Int(position) % source.size
