@@ -1,3 +1,6 @@
+import random
+import ./sketch
+
 const sample = """
   global sum = -5
 
@@ -71,6 +74,23 @@ test "a label or a variable called end is blamed on its own line" {
   expect problem("entry f(); goto a; end = 1; a:; end") == "3: expected the end of the line"
   expect problem("entry f(); a:; y = x; end:; x = 1; goto a; end")
     == "4: expected the end of the line"
+}
+
+test "a malformed line in a valid program is the one that's named" (seed: u64) {
+  var rng = random.new(seed)
+  source = sketch.source(sketch.generate(edit rng))
+  lines = source.lines()
+
+  // It begins like a real line, so the assembler may have acted on it before it sees the mistake.
+  for start in lines {
+    for rest in [" ?", " = =", "::"] {
+      at = rng.below(lines.size + 1)
+      malformed = "{start}{rest}"
+      var damaged = copy lines
+      damaged.insert(at, malformed)
+      expect problem(damaged.join("\n")).cut(':').0 == "{at + 1}"
+    }
+  }
 }
 
 test "a damaged program is assembled or refused, with no panic" (position: u16, byte: u8?) {
