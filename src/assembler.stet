@@ -224,6 +224,7 @@ fn Assembler.statement(edit self, edit line: Line, routine: RoutineId) {
   claim adds_only(old @program.origins, @program.origins, old line)
 
   if line.eat_keyword("end") {
+    line.finish()  // If this is `end = 1`, the routine isn't complete enough to be checked.
     @emit(line, :leave(:number(0)))
     @end_routine(routine)
   } else if line.eat_keyword("return") {

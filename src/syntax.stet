@@ -22,7 +22,7 @@ pub fn each_line(source: Str, handle: fn(edit Line) fails SyntaxError) {
 
     if line.is_finished() { continue }
     handle(edit line)
-    if not line.is_finished() { fail line.error("expected the end of the line") }
+    line.finish()
   }
 }
 
@@ -38,6 +38,10 @@ pub fn Line.error(self, message: Str) -> SyntaxError { SyntaxError { line: @numb
 pub fn Line.text(self) -> Text { @scanner.text.cut('#').0.trim() }
 
 pub fn Line.is_finished(edit self) -> Bool { @scanner.skip_to_token() is none }
+
+pub fn Line.finish(edit self) {
+  if not @is_finished() { fail @error("expected the end of the line") }
+}
 
 pub fn Line.eat(edit self, symbol: Str) -> Bool { @scanner.eat_token(symbol) }
 
