@@ -38,6 +38,11 @@ test "a route goes the long way around an assignment" {
   expect route(source, "x: line 1 -> line 5") == "assign 1, true 2, read 5"
 }
 
+test "a route asks nothing of a condition whose two ways are the same" {
+  expect route("entry f(x); if 0 < 1 goto a; a:; return x; end", "x: line 1 -> line 4")
+    == "assign 1, either 2, read 4"
+}
+
 test "a route goes around a loop to the line that it started from" {
   expect route("entry f(i); a:; i = i + 1; if 0 < 1 goto a; end", "i: line 3 -> line 3")
     == "assign 3, true 4, read 3"
