@@ -1,5 +1,6 @@
 // Follows a printed route through a program's statements, as its reader would, and expects it to
-// get to its read without passing another assignment.
+// get to its read without passing another assignment. It may only ask for a condition to be true or
+// false where that decides which statement is next.
 import ./sketch { Statement }
 
 // `at` is a statement's position.
@@ -64,8 +65,9 @@ fn Reader.walk(self, start: Int, turns: [Turn], depth: Int) {
     at = turn.at + 1
     match (turn.action[..], statement) {
       ("read", _) => expect is_last and depth == 0
-      ("false", :branch(_, _, _, _)) => {}
-      ("true", :branch(_, _, _, to)) => at = to
+      ("false", :branch(_, _, _, to)) if to != at => {}
+      ("true", :branch(_, _, _, to)) if to != at => at = to
+      ("either", :branch(_, _, _, to)) if to == at => {}
       ("pass", :call(_, header, _)) => {
         if is_global { @pass(header, depth) }
         expect not statement.assigns(@name)
