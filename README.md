@@ -35,6 +35,7 @@ evaluated, so it may ask for some that can't all hold.
 |-|-|
 | `assign`, `read` | The route starts, or ends. |
 | `true`, `false` | The condition has to be true, or false. |
+| `either` | Both ways lead to the next statement, so the condition doesn't matter. |
 | `pass` | The call runs and comes back. If it could assign the variable, a way through that doesn't is shown under `to pass`. |
 | `enter` | The route goes on inside the routine that's called. |
 | `return`, `resume` | The routine returns, and its caller goes on after this call. |

@@ -70,6 +70,7 @@ fn write_turns(program: Program, steps: [Address], edit text: Text) {
     (from, to) = (steps[i - 1], steps[i])
     goes_on = to == from + 1
     match program.code[from] {
+      :branch(_, _, _, label) if label == from + 1 => write_line(program, "either", from, edit text)
       :branch(_, _, _, _) =>
         write_line(program, if goes_on { "false" } else { "true" }, from, edit text)
       :call(_, _) => write_line(program, if goes_on { "pass" } else { "enter" }, from, edit text)
