@@ -88,6 +88,22 @@ test "the lines that are left out come after the failures and the missing pairs"
   })
 }
 
+test "a call that never returns isn't said to be out of a test's reach" with scenarios {
+  expected = """
+    failed "a" at tests:2: line 2 would exceed --max-steps
+    left out, since no test can get there: line 3
+    never assigns, since its call can't return: line 2
+    0 of 1 test passed, 1 of 1 pair covered
+
+    """
+  with_tool(() => {
+    write_file("endless", "entry f(n)\nx = f(n)\nreturn x\nend\n")
+    write_file("tests", "test \"a\"\nf(1)\n")
+    expect run_command("cover endless tests --max-steps 9")
+      == CommandResult { exit_code: 3, stdout: expected }
+  })
+}
+
 test "tests of every branch still miss the member's discount" with scenarios {
   expected = """
     missing discount: line 6 -> line 20
