@@ -96,3 +96,14 @@ test "the lines that are left out of a random program are exactly the model's" (
     expect left_out_of(sketch.source(statements)) == plain_pairs.dead_lines(statements)
   }
 }
+
+test "no line that a value can get to is said to be out of reach" (seed: u64) {
+  var rng = random.new(seed)
+  for _ in 0..10 {
+    statements = sketch.generate(edit rng)
+    unreached = left_out_of(sketch.source(statements))
+    for (_, from, to) in plain_pairs.all(statements) {
+      expect not unreached.has(from) and not unreached.has(to)
+    }
+  }
+}
