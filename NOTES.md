@@ -24,7 +24,8 @@
   assigns, so `i = i + 1` in a loop pairs with itself.
 - A route for a global `g` may `enter` the call in `g = f()`, since `g` isn't assigned until f returns.
 - Code that no entry leads to has no pairs. Both commands name its lines that assign or read, and the
-  exit code doesn't depend on them. They also name `x = f()` if f can never return.
+  exit code doesn't depend on them. A second note names each `x = f()` that a test can get to, if f
+  can never return.
 - Pairs are listed by variable (the globals, then each routine's locals as they first appear), then
   by the assignment's line, then by the read's.
 - A test stops at its first failure, and the other tests still run. Failures are printed first, on

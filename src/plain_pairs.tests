@@ -25,17 +25,22 @@ pub fn all(statements: [Statement]) -> List<LinePair> {
   pairs.keys().sorted()
 }
 
-// Returns the lines with an assignment or a read that no test can get to.
-pub fn dead_lines(statements: [Statement]) -> List<Int> {
+pub data DeadLines {
+  unreached: List<Int> = [],  // These assign or read, and no test can get to them.
+  waiting: List<Int> = [],  // A test can get to these, but the result that they assign never comes.
+}
+
+pub fn dead_lines(statements: [Statement]) -> DeadLines {
   facts = facts_about(statements, "no such variable").keys()
-  var lines = List<Int>()
+  var lines = DeadLines {}
   for at, statement in statements {
     is_reached = statement is :global(_, _) or facts.any(fact => fact.at == at)
     never_assigns = statement is :call(some(_), header, _)
       and not facts.any(fact => fact.header == header and statements[fact.at] is :give(_) | :end)
     has_variable =
       (sketch.globals + sketch.locals).any(name => statement.assigns(name) or statement.reads(name))
-    if never_assigns or (has_variable and not is_reached) { lines.push(line_of(at)) }
+    if has_variable and not is_reached { lines.unreached.push(line_of(at)) }
+    if never_assigns and is_reached { lines.waiting.push(line_of(at)) }
   }
 
   lines

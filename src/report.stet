@@ -129,16 +129,27 @@ fn describe(program: Program, pair: Pair) -> Text {
   "{program.variables[assignment.variable].name}: line {from} -> line {to}"
 }
 
-// Dead code has no pairs, so without this note it would look fully covered.
+// Dead code has no pairs, so without these notes it would look fully covered.
 fn left_out(program: Program, is_reachable: [Bool]) -> Text {
-  var lines = List<Int>()
+  var unreached = List<Int>(), waiting = List<Int>()
   for site in program.assignments + program.reads {
-    if not is_reachable[site.address] { lines.push(program.origins[site.address].line) }
+    if is_reachable[site.address] { continue }
+    line = program.origins[site.address].line
+    if program.code[site.address] is :receive(_) and is_reachable[site.address - 1] {
+      waiting.push(line)
+    } else {
+      unreached.push(line)
+    }
   }
 
+  note("left out, since no test can get there", unreached)
+    + note("never assigns, since its call can't return", waiting)
+}
+
+fn note(message: Str, take lines: List<Int>) -> Text {
   if lines.is_empty() { return "" }
   lines.sort()
   lines.dedup()
   numbers = lines.map(line => "{line}").join(", ")
-  "left out, since no test can get there: {if lines.size == 1 { "line" } else { "lines" }} {numbers}\n"
+  "{message}: {if lines.size == 1 { "line" } else { "lines" }} {numbers}\n"
 }

@@ -1,7 +1,7 @@
 import random
 import ./assembler
 import ./flow { Flow }
-import ./plain_pairs
+import ./plain_pairs { DeadLines }
 import ./plain_routes
 import ./sketch
 
@@ -79,14 +79,22 @@ test "each route in a random program can be followed, and passes no other assign
   }
 }
 
-// Returns the lines that the report says are left out.
-fn left_out_of(source: Str) -> List<Int> {
-  (_, some(rest)) = all_routes(source).cut_text("no test can get there: ") else return []
-  rest.words().filter_map(word => word.trim_suffix(",").to_int())
+fn lines_after(printed: Str, message: Str) -> List<Int> {
+  (_, some(rest)) = printed.cut_text(message) else return []
+  rest.cut('\n').0.words().filter_map(word => word.trim_suffix(",").to_int())
 }
 
-test "a line is left out if it waits for the result of a call that never returns" {
-  expect left_out_of("entry f(x)\nx = f(x)\nend") == [2]
+// Returns the lines that the report says are left out.
+fn left_out_of(source: Str) -> DeadLines {
+  printed = all_routes(source)
+  DeadLines {
+    unreached: lines_after(printed, "no test can get there: "),
+    waiting: lines_after(printed, "its call can't return: "),
+  }
+}
+
+test "a line is named if it waits for the result of a call that never returns" {
+  expect left_out_of("entry f(x)\nx = f(x)\nend") == DeadLines { waiting: [2] }
 }
 
 test "the lines that are left out of a random program are exactly the model's" (seed: u64) {
@@ -101,7 +109,7 @@ test "no line that a value can get to is said to be out of reach" (seed: u64) {
   var rng = random.new(seed)
   for _ in 0..10 {
     statements = sketch.generate(edit rng)
-    unreached = left_out_of(sketch.source(statements))
+    unreached = left_out_of(sketch.source(statements)).unreached
     for (_, from, to) in plain_pairs.all(statements) {
       expect not unreached.has(from) and not unreached.has(to)
     }
