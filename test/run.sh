@@ -44,5 +44,16 @@ if [ -w /dev/full ]; then
   expect_text err 'standard output'
 fi
 
+# A failure is written at once, so it isn't lost if a later test has to be interrupted.
+printf 'entry f(x)\nagain:\nif x < 0 goto again\nend\n' > loops
+printf 'test "wrong"\nf(1) == 1\ntest "endless"\nf(-1)\n' > stuck
+: > out
+timeout 20 "$PROGRAM" cover loops stuck > out &
+running=$!
+while [ ! -s out ] && kill -0 "$running" 2> /dev/null; do sleep 0.1; done
+expect_text out 'failed "wrong" at stuck:2'
+kill "$running"
+wait "$running" 2> /dev/null || :
+
 expect_exit 0 "$PROGRAM" --help
 expect_text out usage
