@@ -28,8 +28,8 @@
   can never return.
 - Pairs are listed by variable (the globals, then each routine's locals as they first appear), then
   by the assignment's line, then by the read's.
-- A test stops at its first failure, and the other tests still run. Failures are printed first, on
-  standard output. If a test failed and pairs are missing too, the exit code is 3.
+- A test stops at its first failure, and the other tests still run. Failures are printed on
+  standard output as they happen. If a test failed and pairs are missing too, the exit code is 3.
 - No test runs unless all the files are valid. Only the first mistake is reported.
 - A program is refused if it has no entry, if a routine reads a local that it never assigns, or if a
   parameter has a global's name.

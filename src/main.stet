@@ -88,6 +88,9 @@ fn run_tests(
       machine.run(assembled, test, max_steps, edit seen) catch failure {
         failed_count += 1
         add(report.failure(assembled, file.name, test.name, failure))
+
+        // The next test may never end. If this loses output, `with_stdout` reports it.
+        _ = Stdout.flush()
       }
     }
   }

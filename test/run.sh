@@ -42,6 +42,10 @@ expect_text err 'no such file or folder'
 if [ -w /dev/full ]; then
   expect_exit 2 sh -c '"$PROGRAM" cover dead passing > /dev/full'
   expect_text err 'standard output'
+
+  printf 'test "a"\nf(1) == 2\n' > failing
+  expect_exit 2 sh -c '"$PROGRAM" cover dead failing > /dev/full'
+  expect_text err 'standard output'
 fi
 
 # A failure is written at once, so it isn't lost if a later test has to be interrupted.
