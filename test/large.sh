@@ -55,3 +55,18 @@ check 0 '1 of 1 test passed, 7 of 7 pairs covered' cover deep tests
 
 printf 'test "endless"\nsum(-1)\n' > tests
 check 3 '0 of 1 test passed, 3 of 7 pairs covered' cover deep tests --max-steps 1000000
+
+# Endless recursion fails its own test before it uses up the memory, and the next test still runs.
+# The limit on steps is only there to protect this computer if it doesn't.
+awk 'BEGIN {
+  print "entry wide(n)\nif n == 0 goto done\nwide(n)\ndone:"
+  for (i = 0; i < 98; i++) print "t" i " = 0"
+  print "end"
+}' > wide
+printf 'test "endless"\nwide(1)\ntest "fine"\nwide(0)\n' > tests
+"$PROGRAM" cover wide tests --max-steps 700000 > out || echo "exit $?" >> out
+diff - out <<'END'
+failed "endless" at tests:2: line 3 overflows the stack
+1 of 2 tests passed, 2 of 2 pairs covered
+exit 3
+END
