@@ -13,6 +13,9 @@ pub type Problem = wrong_result(actual: Int, expected: Int) | stopped(Fault, at:
 // `line` is the call's line in the file of tests.
 pub data Failure { line: Int, problem: Problem }
 
+// A stack of this many places takes about 720 MB.
+const max_stack = 30_000_000
+
 type Machine {
   memory: Memory,
   address: Address = 0,
@@ -120,6 +123,9 @@ inline fn Machine.step(edit self, program: Program, edit coverage: Coverage) fai
   claim every at in @memory.global_count..(old @memory).frame.start {
     @memory.cells.get(at) == (old @memory).cells.get(at)
   }
+
+  // No statement grows the stack past its limit.
+  claim @memory.stack_size() <= max((old @memory).stack_size(), max_stack)
 
   var next = @address + 1
   match program.code[@address] {

@@ -92,6 +92,9 @@ pub fn Memory.new(global_count: u32) -> Memory {
   }
 }
 
+// Each call takes one place on the stack, and so does each of its locals.
+pub inline fn Memory.stack_size(self) -> Int { @callers.size + @cells.size - @global_count }
+
 inline fn Memory.position(self, variable: VariableId) -> Int {
   require variable < @global_count or variable >= @frame.first_local
 
