@@ -38,5 +38,6 @@
   `end`, `if`, `goto` and `return` are reserved.
 - `/` rounds toward zero, and `%` has the sign of its left side.
 - For `--max-steps`, `x = f()` counts as two statements, and a label or a routine's first line as none.
-  Without it, a test has no limit on time or depth.
+  Without it, a test has no limit on time.
+- A test fails if its calls and their locals would number more than 30 million at once.
 - A program's source has to be under 4 GiB, because its parts are numbered in 32 bits.

@@ -6,7 +6,7 @@ import ./pairs { Pair }
 import ./program { Address, Comparison, Operand, Operator, Program, Routine, RoutineId, VariableId }
 import ./suite { Test }
 
-pub type Fault = unassigned(VariableId) | overflow | division_by_zero | too_many_steps
+pub type Fault = unassigned(VariableId) | overflow | division_by_zero | too_many_steps | stack_full
 
 pub type Problem = wrong_result(actual: Int, expected: Int) | stopped(Fault, at: Address)
 
@@ -150,8 +150,10 @@ inline fn Machine.step(edit self, program: Program, edit coverage: Coverage) fai
         @arguments.push(read(operand, @memory, edit coverage))
       }
 
-      @memory.enter(program.routines[routine], @arguments, resume_at: next)
-      next = program.routines[routine].start + 1
+      callee = program.routines[routine]
+      if @memory.stack_size() + 1 + callee.local_count > max_stack { fail :stack_full }
+      @memory.enter(callee, @arguments, resume_at: next)
+      next = callee.start + 1
     }
     :receive(target) => @memory.set(target, @returned)
     :leave(operand) => {
