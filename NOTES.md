@@ -39,5 +39,6 @@
 - `/` rounds toward zero, and `%` has the sign of its left side.
 - For `--max-steps`, `x = f()` counts as two statements, and a label or a routine's first line as none.
   Without it, a test has no limit on time.
-- A test fails if its calls and their locals would number more than 30 million at once.
+- `--max-stack` is checked at each call in the program, after its arguments are read. A test's own call
+  of an entry counts toward it, but is never refused.
 - A program's source has to be under 4 GiB, because its parts are numbered in 32 bits.

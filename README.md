@@ -23,9 +23,11 @@ The example's tests take both ways of every branch, yet the member's discount ne
 So the test to add is a member with no coupon, `checkout(2000, 1, 0) == 1800`.
 
 `cover` takes one or more files of tests. With `--max-steps N` it fails a test that runs more than N
-statements, which stops an endless loop or recursion. It exits with 0 if every test passed and every
-pair is covered, 1 if a pair is missing, 2 for a bad file or option or for output that can't be
-written, and 3 if a test failed.
+statements, which stops an endless loop. Endless recursion is stopped by `--max-stack N`, the most calls
+and locals that a test may have at once. That's 30 million unless you set it, which takes about 720 MB.
+
+It exits with 0 if every test passed and every pair is covered, 1 if a pair is missing, 2 for a bad file
+or option or for output that can't be written, and 3 if a test failed.
 
 ## Reading a route
 A route shows its two ends, and each branch, call and return between them. Conditions aren't

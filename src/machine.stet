@@ -14,18 +14,22 @@ pub type Problem = wrong_result(actual: Int, expected: Int) | stopped(Fault, at:
 pub data Failure { line: Int, problem: Problem }
 
 // A stack of this many places takes about 720 MB.
-const max_stack = 30_000_000
+pub const default_max_stack = 30_000_000
+
+// These apply to each test.
+pub data Limits { max_steps: Int? = none, max_stack: Int = default_max_stack }
 
 type Machine {
   memory: Memory,
   address: Address = 0,
   steps_left: Int,
+  max_stack: Int,
   returned: Int = 0,          // This is the result of the call that ended last.
   arguments: List<Int> = [],  // Every call reuses this list.
 }
 
 // Each test gets a new machine. It stops at the first call that goes wrong.
-pub fn run(program: Program, test: Test, max_steps: Int?, edit coverage: Coverage) fails Failure {
+pub fn run(program: Program, test: Test, limits: Limits, edit coverage: Coverage) fails Failure {
   proved require numbering.is_right(program)
 
   // The memory only changes in `new`, `begin` and `step`, whose claims say how.
@@ -33,7 +37,7 @@ pub fn run(program: Program, test: Test, max_steps: Int?, edit coverage: Coverag
   claim never uses Memory.enter except [Machine.begin, Machine.step]
   claim never uses Memory.leave except [Machine.step]
 
-  var machine = Machine.new(program, max_steps)
+  var machine = Machine.new(program, limits)
   for call in test.calls {
     actual = machine.call(program, call.entry, call.arguments, edit coverage) catch fault {
       fail Failure { line: call.line, problem: :stopped(fault, machine.address) }
@@ -45,7 +49,7 @@ pub fn run(program: Program, test: Test, max_steps: Int?, edit coverage: Coverag
   }
 }
 
-fn Machine.new(program: Program, max_steps: Int?) -> Machine {
+fn Machine.new(program: Program, limits: Limits) -> Machine {
   proved require numbering.is_right(program)
 
   // There's nothing in memory but globals, as their declarations wrote them.
@@ -59,7 +63,11 @@ fn Machine.new(program: Program, max_steps: Int?) -> Machine {
     first.set(global, value)
   }
 
-  Machine { memory: first, steps_left: max_steps else Int.max_value() }
+  Machine {
+    memory: first,
+    steps_left: limits.max_steps else Int.max_value(),
+    max_stack: limits.max_stack,
+  }
 }
 
 spec fn has_only_first_values(program: Program, memory: Memory) -> Bool {
@@ -125,7 +133,7 @@ inline fn Machine.step(edit self, program: Program, edit coverage: Coverage) fai
   }
 
   // No statement grows the stack past its limit.
-  claim @memory.stack_size() <= max((old @memory).stack_size(), max_stack)
+  claim @memory.stack_size() <= max((old @memory).stack_size(), @max_stack)
 
   var next = @address + 1
   match program.code[@address] {
@@ -151,7 +159,7 @@ inline fn Machine.step(edit self, program: Program, edit coverage: Coverage) fai
       }
 
       callee = program.routines[routine]
-      if @memory.stack_size() + 1 + callee.local_count > max_stack { fail :stack_full }
+      if @memory.stack_size() + 1 + callee.local_count > @max_stack { fail :stack_full }
       @memory.enter(callee, @arguments, resume_at: next)
       next = callee.start + 1
     }

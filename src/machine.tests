@@ -17,7 +17,7 @@ fn outcome(source: Str, tests: Str, max_steps: Int? = none) -> Outcome {
   var seen = Coverage.new(table, assembled.reads.size)
   var found = Outcome { problems: [], covered: [] }
   for test in suite.parse(tests, assembled) {
-    run(assembled, test, max_steps, edit seen) catch failure {
+    run(assembled, test, Limits { max_steps }, edit seen) catch failure {
       found.problems.push(match failure.problem {
         :wrong_result(actual, _) => "returned {actual}"
         :stopped(:unassigned(id), at) =>

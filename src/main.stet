@@ -5,7 +5,7 @@ import system
 import ./assembler
 import ./coverage { Coverage }
 import ./flow { Flow }
-import ./machine
+import ./machine { Limits }
 import ./pairs { Pairs }
 import ./program { Program }
 import ./report
@@ -20,13 +20,15 @@ type Command =
   | cover(program: cli.File, tests: TestFiles, CoverOptions)
 
 type TestFiles = List<cli.File> where it.size > 0
-type StepLimit = Int where it >= 1, "must be at least 1"
+type Limit = Int where it >= 1, "must be at least 1"
 
 data CoverOptions {
-  max_steps: StepLimit?,  // fail a test that runs more statements than this
+  max_steps: Limit?,  // fail a test that runs more statements than this
+  // fail a test that has more calls and locals at once than this
+  max_stack: Limit = machine.default_max_stack,
 }
 
-CoverOptions is cli.Cli { max_steps as "--max-steps N" }
+CoverOptions is cli.Cli { max_steps as "--max-steps N", max_stack as "--max-stack N" }
 Command is cli.Cli
 
 const exit_ok: u8 = 0
@@ -66,7 +68,7 @@ fn list(program_file: cli.File) -> u8 {
 fn run_tests(
   assembled: Program,
   suites: [TestFile],
-  max_steps: Int?,
+  limits: Limits,
   edit seen: Coverage,
   add: fn([u8]) fails io.Error,
 ) -> Int {
@@ -85,7 +87,7 @@ fn run_tests(
     invariant failed_count >= 0 and (failed_count > 0) == machine.run failed _
 
     for test in file.tests {
-      machine.run(assembled, test, max_steps, edit seen) catch failure {
+      machine.run(assembled, test, limits, edit seen) catch failure {
         failed_count += 1
         add(report.failure(assembled, file.name, test.name, failure))
 
@@ -105,8 +107,9 @@ fn cover(program_file: cli.File, test_files: [cli.File], options: CoverOptions) 
   var finder = Search.new(assembled, graph)
   table = Pairs.new(assembled, edit finder)
   var seen = Coverage.new(table, assembled.reads.size), failed_count = 0
+  limits = Limits { max_steps: options.max_steps, max_stack: options.max_stack }
   io.with_stdout(add => {
-    failed_count = run_tests(assembled, suites, options.max_steps, edit seen, add)
+    failed_count = run_tests(assembled, suites, limits, edit seen, add)
     report.missing(assembled, seen, edit finder, add)
     add(report.totals(suites.sum(file => file.tests.size), failed_count, seen))
   })

@@ -175,6 +175,15 @@ test "each kind of failure is reported, and the other tests still run" with scen
   })
 }
 
+test "--max-stack counts each call and each of its locals" with scenarios {
+  with_tool(() => {
+    // checkout has four locals, and total has three.
+    expect run_command("cover checkout cases --max-stack 9").exit_code == 1
+    short = run_command("cover checkout cases --max-stack 8")
+    expect short.exit_code == 3 and short.stdout.count(": line 9 would exceed --max-stack\n") == 2
+  })
+}
+
 test "a failure in one file doesn't stop the tests of the next" with scenarios {
   expected = """
     failed "first" at early:2: expected 1, but got 2000
@@ -260,6 +269,7 @@ test "no test runs unless every file and option is valid" with scenarios {
     expect run_command("cover checkout absent") == refusal("absent: no such file or folder")
     expect run_command("cover checkout").exit_code == 2
     expect run_command("cover checkout cases --max-steps 0").exit_code == 2
+    expect run_command("cover checkout cases --max-stack 0").exit_code == 2
   })
 }
 

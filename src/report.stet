@@ -98,7 +98,7 @@ pub fn failure(program: Program, file: Str, test_name: Str, failure: Failure) ->
         :overflow => "overflows 64 bits"
         :division_by_zero => "divides by zero"
         :too_many_steps => "would exceed --max-steps"
-        :stack_full => "overflows the stack"
+        :stack_full => "would exceed --max-stack"
       }
 
       "line {program.origins[address].line} {what}"

@@ -59,14 +59,18 @@ check 3 '0 of 1 test passed, 3 of 7 pairs covered' cover deep tests --max-steps 
 # Endless recursion fails its own test before it uses up the memory, and the next test still runs.
 # The limit on steps is only there to protect this computer if it doesn't.
 awk 'BEGIN {
-  print "entry wide(n)\nif n == 0 goto done\nwide(n)\ndone:"
+  print "entry wide(n)\nif n == 0 goto done\nn = n - 1\nwide(n)\ndone:"
   for (i = 0; i < 98; i++) print "t" i " = 0"
   print "end"
 }' > wide
-printf 'test "endless"\nwide(1)\ntest "fine"\nwide(0)\n' > tests
-"$PROGRAM" cover wide tests --max-steps 700000 > out || echo "exit $?" >> out
+printf 'test "endless"\nwide(-1)\ntest "fine"\nwide(0)\n' > tests
+"$PROGRAM" cover wide tests --max-steps 1000000 > out || echo "exit $?" >> out
 diff - out <<'END'
-failed "endless" at tests:2: line 3 overflows the stack
-1 of 2 tests passed, 2 of 2 pairs covered
+failed "endless" at tests:2: line 4 would exceed --max-stack
+1 of 2 tests passed, 3 of 3 pairs covered
 exit 3
 END
+
+# A test that really needs more than the usual stack can have it.
+printf 'test "large"\nwide(310000)\n' > tests
+check 0 '1 of 1 test passed, 3 of 3 pairs covered' cover wide tests --max-stack 32000000
