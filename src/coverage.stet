@@ -7,7 +7,8 @@ import ./program { AssignmentId, ReadId }
 // time before, and then there's nothing to look up.
 data Latest { assignment: AssignmentId, bit: Size }
 
-pub type Coverage { pub readonly pairs: read Pairs, bits: BitSet, latest: List<Latest?> }
+// It can't be copied, so no code can go back to an earlier one.
+pub unique type Coverage { pub readonly pairs: read Pairs, bits: BitSet, latest: List<Latest?> }
   claim every read, cached in @latest {
     if cached is some(last) {
       last.bit < @pairs.all.size
@@ -26,6 +27,12 @@ pub fn Coverage.new(pairs: Pairs, read_count: Size) -> Coverage {
 
 // `bit` is the pair's position in the table.
 pub fn Coverage.is_covered(self, bit: Int) -> Bool { @bits.has(bit) }
+
+pub spec fn Coverage.keeps(self, earlier: Coverage) -> Bool {
+  @pairs == earlier.pairs and every bit in 0..@pairs.all.size {
+    if earlier.is_covered(bit) { @is_covered(bit) }
+  }
+}
 
 pub fn Coverage.covered_count(self) -> Size { @bits.count() }
 

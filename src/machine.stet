@@ -33,9 +33,13 @@ pub fn run(program: Program, test: Test, limits: Limits, edit coverage: Coverage
   proved require numbering.is_right(program)
 
   // The memory only changes in `new`, `begin` and `step`, whose claims say how.
+  claim never uses Memory.new except [Machine.new]
   claim never uses Memory.set except [Machine.new, Machine.step]
   claim never uses Memory.enter except [Machine.begin, Machine.step]
   claim never uses Memory.leave except [Machine.step]
+
+  claim Machine.new.calls.size == 1
+  claim coverage.keeps(old coverage)
 
   var machine = Machine.new(program, limits)
   for call in test.calls {
@@ -91,6 +95,7 @@ fn Machine.call(
   edit coverage: Coverage,
 ) -> Int fails Fault {
   proved require numbering.is_right(program)
+  claim coverage.keeps(old coverage)
 
   @begin(program.routines[entry], arguments, resume_at: program.test_address())
   while program.code[@address] is not :test {

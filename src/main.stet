@@ -81,6 +81,9 @@ fn run_tests(
 
   claim if succeeds { (result > 0) == machine.run failed _ }
 
+  // What's been covered stays covered, from one test or file to the next.
+  claim seen.keeps(old seen)
+
   var failed_count = 0
   for index, file in suites {
     invariant machine.run.calls.size == suites[..index].sum(earlier => earlier.tests.size)
@@ -101,6 +104,9 @@ fn run_tests(
 }
 
 fn cover(program_file: cli.File, test_files: [cli.File], options: CoverOptions) -> u8 {
+  // All the tests and the report share one record of what's covered.
+  claim Coverage.new.calls.size <= 1
+
   assembled = read_program(program_file)
   suites = test_files.map(file => read_tests(file, assembled))
   graph = Flow.new(assembled)

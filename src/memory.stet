@@ -9,7 +9,8 @@ pub data Frame { start: Size, first_local: VariableId }
 
 pub data Caller { frame: Frame, resume_at: Address }
 
-pub type Memory {
+// It can't be copied, so no code can go back to an earlier one.
+pub unique type Memory {
   pub readonly cells: List<Cell?>,  // A local's is none until it's assigned.
   pub readonly global_count: Size,
   pub readonly frame: Frame,
