@@ -132,6 +132,10 @@ inline fn Machine.step(edit self, program: Program, edit coverage: Coverage) fai
   // Only the instruction's own target changes, and it gets this instruction as its writer.
   claim if succeeds { has_run(program, old self, self) } else { @memory == old @memory }
 
+  // It only fails for one of the machine's own reasons, and otherwise goes on as the code says.
+  claim succeeds == can_run(program, old self)
+  claim if succeeds { next_address(program, old self) == @address }
+
   // No waiting call's local changes.
   claim every at in @memory.global_count..(old @memory).frame.start {
     @memory.cells.get(at) == (old @memory).cells.get(at)
@@ -212,6 +216,32 @@ spec fn is_recorded(operand: Operand, memory: Memory, coverage: Coverage) -> Boo
     any bit, pair in coverage.pairs.all {
       coverage.is_covered(bit) and pair.read == read_id and pair.assignment == cell.writer
     }
+  }
+}
+
+spec fn can_run(program: Program, machine: Machine) -> Bool {
+  instruction = program.code.get(machine.address) else return false
+  instruction.operands().all(operand => value_of(operand, machine.memory) is not none)
+    and match instruction {
+      :compute(_, left, operator, right) => value_of(left, machine.memory) is some(a)
+        and value_of(right, machine.memory) is some(b)
+        and apply(a, operator, b) returns _
+      :call(id, _) => program.routines.get(id) is some(routine)
+        and machine.memory.stack_size() + routine.local_count < machine.max_stack
+      else => true
+    }
+}
+
+spec fn next_address(program: Program, machine: Machine) -> Int? {
+  match try program.code.get(machine.address) {
+    :branch(left, comparison, right, to) => {
+      (a, b) = (try value_of(left, machine.memory), try value_of(right, machine.memory))
+      if holds(a, comparison, b) { to } else { machine.address + 1 }
+    }
+    :jump(to) => to
+    :call(id, _) => (try program.routines.get(id)).start + 1
+    :leave(_) => (try machine.memory.callers.last()).resume_at
+    else => machine.address + 1
   }
 }
 
