@@ -79,6 +79,12 @@ fn run_tests(
     machine.run.calls.size == suites.sum(file => file.tests.size)
   }
 
+  claim if succeeds {
+    every file in suites {
+      every listed in file.tests { machine.run(test: listed, limits: limits) called }
+    }
+  }
+
   claim if succeeds { (result > 0) == machine.run failed _ }
 
   // What's been covered stays covered, from one test or file to the next.
@@ -106,6 +112,16 @@ fn run_tests(
 fn cover(program_file: cli.File, test_files: [cli.File], options: CoverOptions) -> u8 {
   // All the tests and the report share one record of what's covered.
   claim Coverage.new.calls.size <= 1
+
+  // No file's tests are left out, and nor is the report.
+  claim before run_tests(_, given, _, _, _) {
+    given.size == test_files.size and every i, named in test_files {
+      any read_tests(file, _) returned found { identical(file, named) and found == given[i] }
+    }
+  }
+
+  claim if succeeds { run_tests returned _ and report.missing returned _ }
+  claim if succeeds { (result == exit_test_failed) == machine.run failed _ }
 
   assembled = read_program(program_file)
   suites = test_files.map(file => read_tests(file, assembled))
