@@ -4,9 +4,20 @@
 - **Does a test that fails still cover pairs?** Here it does, up to the point where it stops, since
   those reads did receive those values. The failure is reported, and has its own exit code.
 - **How far does "might reach" go?** Conditions aren't evaluated, so either way of each `if` counts as
-  possible. A pair or a route may therefore need conditions that no test can meet together.
+  possible. A pair or a route may therefore need conditions that no test can meet together. The route
+  is the shortest one, even if it needs `1 < 0` to be true and a longer one would work. The alternative
+  is to reason about conditions, at least those that compare two numbers.
 - **Which routines may a test call?** Those declared with `entry`, in any order and any number of
   times. So a global that one entry assigns can reach a read in another.
+- **Should an assignment that can reach no read be reported?** Here it has no pairs, so neither command
+  mentions it. A discount that's always overwritten, or assigned to a misspelled name, leaves the coverage
+  complete and the exit code 0. The alternative is a note that names such lines.
+- **How large may a test's stack be?** The spec gives no limit, but without one, endless recursion takes
+  all the computer's memory. README.md gives the default that was chosen, and the option that changes it.
+- **Should a test have a limit on steps by default?** Here it hasn't, so an endless loop runs until it's
+  interrupted, and its test isn't named. A default would fail a valid test that's long enough.
+- **How large are real programs?** Finding the pairs can take quadratic time (see README.md). Programs
+  of several hundred thousand lines would need the searches to share their work.
 
 ## Rules that must always hold
 1. A pair counts as covered only when that read received that assignment's value, and it always

@@ -27,7 +27,8 @@ statements, which stops an endless loop. Endless recursion is stopped by `--max-
 and locals that a test may have at once. That's 30 million unless you set it, which takes about 720 MB.
 
 It exits with 0 if every test passed and every pair is covered, 1 if a pair is missing, 2 for a bad file
-or option or for output that can't be written, and 3 if a test failed.
+or option or for output that can't be written, and 3 if a test failed. If its reader closes the pipe, as
+`head` does, it exits with 141.
 
 ## Reading a route
 A route shows its two ends, and each branch, call and return between them. Conditions aren't
@@ -77,6 +78,10 @@ pair of each read that it makes and that variable's last writer, even if it then
 An assignment stores its value with itself as the writer, and changes no other variable. A call's
 arguments become its parameters, written by the routine's first line.
 
+**A statement runs as it's written.** It fails only if it reads an unassigned local, its arithmetic
+fails, or it's a call that doesn't fit on the stack. Otherwise it goes on to the statement that the code
+says. No statement grows the stack past the machine's limit.
+
 **A pair is named by its own variable and lines.** Each assignment's and read's number stands for the
 statement that makes it and the variable that it uses, and each statement has the number and text of
 the line that it was read from. Both ends of a listed pair are of one variable, and the pair's name
@@ -95,8 +100,9 @@ its read. A local's stay in one call. A global's return only to a call of that r
 to the test, and never after they've gone into a routine. Each `to pass` goes from its routine's start
 to a return, and none depends on itself.
 
-**`cover` makes as many runs as its files have tests,** whichever of them fail, and works out a route for
-each pair that isn't covered, and for no other.
+**`cover` runs every test that it reads from each file,** on a new machine, whichever of them fail. It
+works out a route for each pair that isn't covered, and for no other. Only a bad file or lost output
+stops it early.
 
 ### Where the proofs stop
 **Checked on every run:** each pair that a test exercises is one that was listed, and the search finds
@@ -105,17 +111,21 @@ each missing pair again when it's asked for the route. The tool stops if either 
 **Only tested,** by examples and against plain models on random programs:
 - Reading the source: that a line's words become the right statement, and that a name means the right
   variable, label or routine.
-- The machine's arithmetic and comparisons, which statement runs next, and that each test gets a new
-  machine and makes the calls that it lists.
+- The machine's arithmetic and comparisons, `--max-steps`, and that `--max-stack` sets the machine's limit.
+- That a file's tests are read rightly, and that each makes the calls that it lists, runs them to their
+  end and checks their results.
 - That the listed pairs are exactly the possible ones, and which lines are left out because no test can
   get there.
 - That a call which a route passes with no `to pass` can return, and that a test can get to the caller
   in which a route resumes.
-- The output: turning a route's steps into its printed lines, printing them, the note about lines that
+- The output: turning a route's steps into its printed lines, printing them, the notes about lines that
   are left out, the failures, the totals and the exit codes.
 
 ## Speed
 On one core, the machine ran about 300 million statements a second while recording pairs, or 30 million
-recursive calls. Each assignment is searched as far as its value could matter, which for a global may be
-the whole program. Listing the pairs of 900,000 lines of short-lived locals took 0.4 s, of 160,000 lines
+recursive calls. Listing the pairs of 900,000 lines of short-lived locals took 0.4 s, of 160,000 lines
 with 200 globals 2.4 s, and of 650,000 lines with 1,000 globals 42 s.
+
+Each assignment has its own search: a local's as far as its last read, and a global's wherever its value
+can go, even if nothing reads it there. So the time can grow with the square of the program's size, even
+where there are few pairs. With a global for each entry, 10,000 entries took 0.5 s, and 40,000 took 19 s.
