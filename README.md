@@ -78,9 +78,9 @@ pair of each read that it makes and that variable's last writer, even if it then
 An assignment stores its value with itself as the writer, and changes no other variable. A call's
 arguments become its parameters, written by the routine's first line.
 
-**A statement runs as it's written.** It fails only if it reads an unassigned local, its arithmetic
-fails, or it's a call that doesn't fit on the stack. Otherwise it goes on to the statement that the code
-says. No statement grows the stack past the machine's limit.
+**A statement fails exactly when it has to:** if it reads an unassigned variable, its arithmetic fails, or
+it's a call that doesn't fit on the stack. Otherwise it goes on to the statement that the code says. No
+statement grows the stack past the machine's limit.
 
 **A pair is named by its own variable and lines.** Each assignment's and read's number stands for the
 statement that makes it and the variable that it uses, and each statement has the number and text of
@@ -101,8 +101,8 @@ to the test, and never after they've gone into a routine. Each `to pass` goes fr
 to a return, and none depends on itself.
 
 **`cover` runs every test that it reads from each file,** on a new machine, whichever of them fail. It
-works out a route for each pair that isn't covered, and for no other. Only a bad file or lost output
-stops it early.
+works out a route for each pair that isn't covered, and for no other. That's for a run which doesn't end
+by reporting a bad file or lost output.
 
 ### Where the proofs stop
 **Checked on every run:** each pair that a test exercises is one that was listed, and the search finds
