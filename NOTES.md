@@ -1,23 +1,7 @@
 # Notes
 
 ## Open questions about the spec
-- **Does a test that fails still cover pairs?** Here it does, up to the point where it stops, since
-  those reads did receive those values. The failure is reported, and has its own exit code.
-- **How far does "might reach" go?** Conditions aren't evaluated, so either way of each `if` counts as
-  possible. A pair or a route may therefore need conditions that no test can meet together. The route
-  is the shortest one, even if it needs `1 < 0` to be true and a longer one would work. The alternative
-  is to reason about conditions, at least those that compare two numbers.
-- **Which routines may a test call?** Those declared with `entry`, in any order and any number of
-  times. So a global that one entry assigns can reach a read in another.
-- **Should an assignment that can reach no read be reported?** Here it has no pairs, so neither command
-  mentions it. A discount that's always overwritten, or assigned to a misspelled name, leaves the coverage
-  complete and the exit code 0. The alternative is a note that names such lines.
-- **How large may a test's stack be?** The spec gives no limit, but without one, endless recursion takes
-  all the computer's memory. README.md gives the default that was chosen, and the option that changes it.
-- **Should a test have a limit on steps by default?** Here it hasn't, so an endless loop runs until it's
-  interrupted, and its test isn't named. A default would fail a valid test that's long enough.
-- **How large are real programs?** Finding the pairs can take quadratic time (see README.md). Programs
-  of several hundred thousand lines would need the searches to share their work.
+None.
 
 ## Rules that must always hold
 1. A pair counts as covered only when that read received that assignment's value, and it always
@@ -29,6 +13,9 @@
    call on it never returns to some other caller.
 5. The pairs listed are exactly those that have such a route, in code that a test can get to.
 6. One test leaves nothing behind for the next, apart from the pairs that it covered.
+7. No assignment goes unmentioned. Apart from `global` lines, each one has a pair in `list`, or is named
+   as unread, or is named by one of the two notes on lines that are left out, and just one of those is so.
+8. A test passes only if each of its calls returned what it expected.
 
 ## Other rules that a user would notice
 - A line that names a variable twice has one read of it. A line reads from left to right, and then
@@ -37,6 +24,11 @@
 - Code that no entry leads to has no pairs. Both commands name its lines that assign or read, and the
   exit code doesn't depend on them. A second note names each `x = f()` that a test can get to, if f
   can never return.
+- Both commands print `unread x: line 6` for each assignment that a test can get to and that has no
+  pair, whatever the tests cover. Reads in code that no test can get to don't count. Each unread parameter
+  has a line of its own, with its header's number. A `global` line is never named.
+- The `unread` lines are in the order of the pairs. They come after the pairs or the routes and before the
+  two notes, with no blank line of their own. They change neither the totals nor the exit code.
 - Pairs are listed by variable (the globals, then each routine's locals as they first appear), then
   by the assignment's line, then by the read's.
 - A test stops at its first failure, and the other tests still run. Failures are printed on
@@ -49,7 +41,16 @@
   `end`, `if`, `goto` and `return` are reserved.
 - `/` rounds toward zero, and `%` has the sign of its left side.
 - For `--max-steps`, `x = f()` counts as two statements, and a label or a routine's first line as none.
-  Without it, a test has no limit on time.
 - `--max-stack` is checked at each call in the program, after its arguments are read. A test's own call
   of an entry counts toward it, but is never refused.
 - A program's source has to be under 4 GiB, because its parts are numbered in 32 bits.
+
+### Decided by the owner
+- A test that fails still covers the pairs that it reached.
+- Conditions aren't evaluated, not even those that compare two numbers. A route is the shortest one, even
+  if it needs `1 < 0` to be true and a longer one would work.
+- A test may call the entries in any order, and any number of times. So a global that one entry assigns
+  can reach a read in another.
+- The stack's default limit is 30 million. Steps have no default limit, so an endless loop runs until
+  it's interrupted.
+- The time taken on very large programs is acceptable, with the figures that README.md gives.
