@@ -75,6 +75,32 @@ test "a test stops at its first wrong result" {
     == "a 1>2, returned 3"
 }
 
+// Returns what goes wrong in a test of an entry that returns its argument.
+fn echo_problems(calls: [Text]) -> List<Text> {
+  outcome("entry f(a)\nreturn a\nend", "test \"\"\n{calls.join("\n")}").problems
+}
+
+test "a result has to be exactly the expected number, at zero and at the edges" {
+  numbers = [Int.min_value(), -(1 << 32), -2, -1, 0, 1, 2, 1 << 32, Int.max_value()]
+  for actual in numbers {
+    for expected in numbers {
+      problems: List<Text> = if actual == expected { [] } else { ["returned {actual}"] }
+      expect echo_problems(["f({actual}) == {expected}"]) == problems
+    }
+  }
+}
+
+test "a wrong result fails its test, whatever was expected" (expected: Int, other: Int) {
+  right = "f({expected}) == {expected}"
+  expect echo_problems([right]).is_empty()
+  for actual in [other, expected +% 1, expected -% 1, ~expected] {
+    if actual == expected { continue }
+    wrong = "f({actual}) == {expected}"
+    expect echo_problems([wrong, right]) == ["returned {actual}"]
+    expect echo_problems([right, "f({other})", wrong]) == ["returned {actual}"]
+  }
+}
+
 test "an assignment that faults gives nothing a value" {
   expect summary("entry f(a); b = 1 / a; return b; end", "f(0)") == "a 1>2, division_by_zero at 2"
 }

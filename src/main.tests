@@ -175,6 +175,29 @@ test "each kind of failure is reported, and the other tests still run" with scen
   })
 }
 
+test "a wrong result fails where 0 or a negative number was expected" with scenarios {
+  tests = """
+    test "zero"
+      f(1) == 0
+    test "negative"
+      f(1) == -1
+    test "right"
+      f(0) == 0
+      f(-1) == -1
+    """
+  expected = """
+    failed "zero" at t:2: expected 0, but got 1
+    failed "negative" at t:4: expected -1, but got 1
+    1 of 3 tests passed, 1 of 1 pair covered
+
+    """
+  with_tool(() => {
+    write_file("p", "entry f(a)\n  return a\nend\n")
+    write_file("t", tests)
+    expect run_command("cover p t") == CommandResult { exit_code: 3, stdout: expected }
+  })
+}
+
 test "--max-stack counts each call and each of its locals" with scenarios {
   with_tool(() => {
     // checkout has four locals, and total has three.
