@@ -30,6 +30,17 @@ It exits with 0 if every test passed and every pair is covered, 1 if a pair is m
 or option or for output that can't be written, and 3 if a test failed. If its reader closes the pipe, as
 `head` does, it exits with 141.
 
+## Assignments that have no pair
+A value that goes nowhere has no pair to miss. So both commands name each assignment that a test can get
+to and that nothing can read. If line 6 of the example is misspelled as `discont = 10`, `cover` prints:
+
+    unread discont: line 6
+    2 of 2 tests passed, 12 of 12 pairs covered
+
+An unused parameter is named too, with its routine's first line, but a `global` line never is. Two more
+notes may follow: one for the lines that no test can get to, and one for each `x = f()` whose call can't
+return. None of these changes the totals or the exit code, since no new test could cure one.
+
 ## Reading a route
 A route shows its two ends, and each branch, call and return between them. Conditions aren't
 evaluated, so it may ask for some that can't all hold.

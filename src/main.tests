@@ -104,6 +104,142 @@ test "a call that never returns isn't said to be out of a test's reach" with sce
   })
 }
 
+test "a discount that's assigned to a misspelled name is unread" with scenarios {
+  expected = "unread discont: line 6\n2 of 2 tests passed, 12 of 12 pairs covered\n"
+  with_tool(() => {
+    write_file("typo", checkout.replace("discount = 10", "discont = 10"))
+    expect run_command("cover typo cases") == CommandResult { stdout: expected }
+  })
+}
+
+test "unused parameters and overwritten values are unread, in the order of the pairs"
+    with scenarios {
+  source = """
+    global rate = 0
+    entry pay(price, member, coupon)
+      total = 0
+      rate = 10
+      reset()
+      total = price - rate
+      return total
+    end
+    routine reset()
+      rate = 0
+    end
+    """
+  expected = """
+    rate: line 10 -> line 6
+    price: line 2 -> line 6
+    total: line 6 -> line 7
+    unread rate: line 4
+    unread member: line 2
+    unread coupon: line 2
+    unread total: line 3
+    3 pairs
+
+    """
+  with_tool(() => {
+    write_file("p", source)
+    expect run_command("list p") == CommandResult { stdout: expected }
+  })
+}
+
+test "a global line is never unread, and nor is an assignment that has a pair" with scenarios {
+  source = """
+    global saved = 0
+    global spare = 7
+    entry keep(n)
+      saved = n
+    end
+    entry fetch(twice)
+      x = 1
+      if twice == 0 goto done
+      x = saved
+    done:
+      return x
+    end
+    """
+  expected = """
+    saved: line 1 -> line 9
+    saved: line 4 -> line 9
+    n: line 3 -> line 4
+    twice: line 6 -> line 8
+    x: line 7 -> line 11
+    x: line 9 -> line 11
+    6 pairs
+
+    """
+  with_tool(() => {
+    write_file("p", source)
+    expect run_command("list p") == CommandResult { stdout: expected }
+  })
+}
+
+test "a read that no test can get to doesn't count, and no assignment is named twice"
+    with scenarios {
+  source = """
+    entry f(n)
+      y = 1
+      x = spin(n)
+      z = y
+      return x
+    end
+    routine spin(k)
+    again:
+      goto again
+    end
+    routine old(m)
+    end
+    """
+  expected = """
+    n: line 1 -> line 3
+    unread y: line 2
+    unread k: line 7
+    left out, since no test can get there: lines 4, 5, 11
+    never assigns, since its call can't return: line 3
+    1 pair
+
+    """
+  with_tool(() => {
+    write_file("p", source)
+    expect run_command("list p") == CommandResult { stdout: expected }
+  })
+}
+
+test "unread lines follow the routes, and a pair that's only missing isn't one" with scenarios {
+  source = """
+    entry f(a)
+      x = 1
+      x = g(a)
+      status = g(0)
+      if a == 0 goto done
+      x = 3
+    done:
+      return x
+    end
+    routine g(b)
+      x = b
+      return b
+    end
+    """
+  expected = """
+    missing x: line 6 -> line 8
+        assign     6  x = 3
+        read       8  return x
+    
+    unread x: line 2
+    unread status: line 4
+    unread x: line 11
+    1 of 1 test passed, 5 of 6 pairs covered
+
+    """
+  with_tool(() => {
+    write_file("p", source)
+    write_file("t", "test \"zero\"\n  f(0) == 0\n")
+    expect run_command("cover p t") == CommandResult { exit_code: 1, stdout: expected }
+  })
+}
+
 test "tests of every branch still miss the member's discount" with scenarios {
   expected = """
     missing discount: line 6 -> line 20
@@ -164,6 +300,8 @@ test "each kind of failure is reported, and the other tests still run" with scen
     failed "large" at tests:6: line 2 overflows 64 bits
     failed "endless" at tests:8: line 6 would exceed --max-steps
     failed "early" at tests:10: line 9 reads x before it's assigned
+    unread c: line 2
+    unread x: line 9
     1 of 6 tests passed, 2 of 2 pairs covered
 
     """

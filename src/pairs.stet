@@ -41,6 +41,21 @@ pub fn Pairs.new(program: Program, edit search: Search) -> Pairs {
   pairs
 }
 
+// Returns the assignments that a test can get to and that have no pair, in the order of the pairs.
+// A `global` line isn't one, since a global has to be given a first value.
+pub fn Pairs.unread(self, program: Program, is_reachable: [Bool]) -> List<AssignmentId> {
+  var unread = List<AssignmentId>()
+  for variable in program.variables {
+    for assignment in variable.assignments {
+      address = program.assignments[assignment].address
+      if address < program.test_address() or not is_reachable[address] { continue }
+      if @rows[assignment].start == @rows[assignment].end { unread.push(assignment) }
+    }
+  }
+
+  unread
+}
+
 // Returns the position of a pair.
 pub fn Pairs.find(self, pair: Pair) -> Size? {
   claim if result is some(at) { at < @all.size and @all[at] == pair }

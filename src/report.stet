@@ -4,7 +4,7 @@ import printf
 import ./coverage { Coverage }
 import ./machine { Failure }
 import ./pairs { Pair, Pairs }
-import ./program { Address, Program }
+import ./program { Address, AssignmentId, Program }
 import ./routes { Route }
 import ./search { Search }
 
@@ -12,7 +12,7 @@ pub fn list(program: Program, pairs: Pairs, is_reachable: [Bool], add: fn([u8]) 
   proved require every pair in pairs.all { pair.has_one_variable(program) }
 
   for pair in pairs.all { add("{describe(program, pair)}\n") }
-  add(left_out(program, is_reachable))
+  notes(program, pairs, is_reachable, add)
   add("{pairs.all.size.with_noun("pair", "pairs")}\n")
 }
 
@@ -45,7 +45,7 @@ pub fn missing(
     add(text)
   }
 
-  add(left_out(program, search.is_reachable))
+  notes(program, coverage.pairs, search.is_reachable, add)
 }
 
 fn write_missing(program: Program, pair: Pair, route: Route, edit text: Text) {
@@ -130,7 +130,17 @@ fn describe(program: Program, pair: Pair) -> Text {
   "{program.variables[assignment.variable].name}: line {from} -> line {to}"
 }
 
-// Dead code has no pairs, so without these notes it would look fully covered.
+// What has no pairs would look fully covered without these notes.
+fn notes(program: Program, pairs: Pairs, is_reachable: [Bool], add: fn([u8]) fails io.Error) {
+  for assignment in pairs.unread(program, is_reachable) { add(unread_line(program, assignment)) }
+  add(left_out(program, is_reachable))
+}
+
+fn unread_line(program: Program, assignment: AssignmentId) -> Text {
+  site = program.assignments[assignment]
+  "unread {program.variables[site.variable].name}: line {program.origins[site.address].line}\n"
+}
+
 fn left_out(program: Program, is_reachable: [Bool]) -> Text {
   var unreached = List<Int>(), waiting = List<Int>()
   for site in program.assignments + program.reads {

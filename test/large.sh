@@ -23,6 +23,19 @@ printf 'test "long"\nf(1) == 300001\n' > tests
 check 0 '1 of 1 test passed, 600,001 of 600,001 pairs covered' cover long tests
 check 1 '0 of 0 tests passed, 0 of 600,001 pairs covered' cover long none
 
+# 300,000 locals that nothing reads, each of which gets a line.
+awk 'BEGIN {
+  print "entry f()"
+  for (i = 0; i < 300000; i++) print "t" i " = 0"
+  print "end"
+}' > unread
+awk 'BEGIN {
+  for (i = 0; i < 300000; i++) print "unread t" i ": line " i + 2
+  print "0 pairs"
+}' > expected
+"$PROGRAM" list unread > out
+cmp expected out
+
 # 2,000 optional assignments, each of which can reach all the later ones.
 awk 'BEGIN {
   print "entry f(p)\nx = 0"
@@ -65,8 +78,9 @@ awk 'BEGIN {
 }' > wide
 printf 'test "endless"\nwide(-1)\ntest "fine"\nwide(0)\n' > tests
 "$PROGRAM" cover wide tests --max-steps 1000000 > out || echo "exit $?" >> out
-diff - out <<'END'
+diff - out <<END
 failed "endless" at tests:2: line 4 would exceed --max-stack
+$(awk 'BEGIN { for (i = 0; i < 98; i++) print "unread t" i ": line " i + 6 }')
 1 of 2 tests passed, 3 of 3 pairs covered
 exit 3
 END
