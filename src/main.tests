@@ -374,6 +374,13 @@ fn missing_pairs_in(output: Str) -> List<LinePair> {
   })
 }
 
+fn unread_in(output: Str) -> List<(Text, Int)> {
+  output.lines().filter_map(line => {
+    ["unread", name, "line", number] = line.words().list() else return none
+    (name.trim_suffix(":"), try number.to_int())
+  })
+}
+
 test "cover agrees with the models on random tests in several files" (seed: u64) with scenarios {
   var rng = random.new(seed)
   statements = sketch.generate(edit rng)
@@ -399,6 +406,7 @@ test "cover agrees with the models on random tests in several files" (seed: u64)
     printed = run_command("cover source one two three --max-steps 150")
     expect failures_in(printed.stdout) == failures
     expect missing_pairs_in(printed.stdout).sorted() == missing
+    expect unread_in(printed.stdout) == plain_pairs.unread(statements)
 
     passed = "{test_count - failures.size} of {test_count.with_noun("test", "tests")} passed"
     pairs = "{covered.size} of {all.size.with_noun("pair", "pairs")} covered"

@@ -46,6 +46,34 @@ pub fn dead_lines(statements: [Statement]) -> DeadLines {
   lines
 }
 
+// Returns the variable and line of each assignment that a test can get to and that has no pair, by
+// variable and then by line.
+pub fn unread(statements: [Statement]) -> List<(Text, Int)> {
+  pairs = all(statements)
+  dead = dead_lines(statements)
+  var by_variable = Map<(Int, Text), List<(Text, Int)>>(), header = nobody
+  for at, statement in statements {
+    if statement is :header(_, _) { header = at }
+
+    // A variable takes its place in the order when it first appears. A line reads before it
+    // assigns.
+    read = statement.operands().filter_map(value => if value is :name(name) { name } else { none })
+    assigned = (sketch.globals + sketch.locals).filter(name => statement.assigns(name))
+    line = line_of(at)
+    for name in read + assigned {
+      owner = if sketch.globals.has(name) { nobody } else { header }
+      edit found = by_variable.get_or_insert((owner, name), [])
+      if not assigned.has(name) or statement is :global(_, _) { continue }
+      if dead.unreached.has(line) or dead.waiting.has(line) { continue }
+      if not pairs.any(pair => pair.0 == name and pair.1 == line) {
+        found.push_unique((name, line))
+      }
+    }
+  }
+
+  by_variable.values().flat_map(found => found)
+}
+
 fn facts_about(statements: [Statement], name: Text) -> Set<Fact> {
   is_global = sketch.globals.has(name)
   var facts = Set<Fact>()

@@ -115,3 +115,47 @@ test "no line that a value can get to is said to be out of reach" (seed: u64) {
     }
   }
 }
+
+// Returns what `list` prints.
+fn listing(source: Str) -> Text {
+  assembled = assembler.assemble(source)
+  graph = Flow.new(assembled)
+  var finder = Search.new(assembled, graph), output = List<u8>()
+  table = Pairs.new(assembled, edit finder)
+  list(assembled, table, finder.is_reachable, bytes => output.extend(bytes))
+  output.utf8_lossy()
+}
+
+test "the unread lines of a random program are exactly the model's, in order" (seed: u64) {
+  var rng = random.new(seed)
+  for _ in 0..10 {
+    statements = sketch.generate(edit rng)
+    source = sketch.source(statements)
+    expected = plain_pairs.unread(statements).map(((name, line)) => "unread {name}: line {line}")
+    for printed in [listing(source), all_routes(source)] {
+      found = printed.lines().filter(line => line.starts_with("unread "))
+      expect found.join("\n") == expected.join("\n")
+    }
+  }
+}
+
+test "list mentions each assignment of a random program in just one way" (seed: u64) {
+  var rng = random.new(seed)
+  for _ in 0..20 {
+    statements = sketch.generate(edit rng)
+    printed = listing(sketch.source(statements))
+    rows = printed.lines()
+    noted = lines_after(printed, "no test can get there: ")
+      + lines_after(printed, "its call can't return: ")
+    for at, statement in statements {
+      line = sketch.line_of(at)
+      for name in sketch.globals + sketch.locals {
+        if not statement.assigns(name) or statement is :global(_, _) { continue }
+        has_pair = rows.any(row => row.starts_with("{name}: line {line} -> "))
+        unread_count = rows.count(row => row == "unread {name}: line {line}")
+        note_count = noted.count(other => other == line)
+        expect unread_count + note_count == if has_pair { 0 } else { 1 }
+      }
+    }
+  }
+}

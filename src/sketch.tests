@@ -31,15 +31,16 @@ pub fn Statement.assigns(self, name: Str) -> Bool {
   }
 }
 
-pub fn Statement.reads(self, name: Str) -> Bool {
-  wanted = Value.name(name)
+pub fn Statement.operands(self) -> List<Value> {
   match self {
-    :set(_, value) | :give(value) => value == wanted
-    :compute(_, left, _, right) | :branch(left, _, right, _) => left == wanted or right == wanted
-    :call(_, _, arguments) => arguments.has(wanted)
-    else => false
+    :set(_, value) | :give(value) => [value]
+    :compute(_, left, _, right) | :branch(left, _, right, _) => [left, right]
+    :call(_, _, arguments) => arguments
+    else => []
   }
 }
+
+pub fn Statement.reads(self, name: Str) -> Bool { @operands().has(:name(name)) }
 
 pub fn generate(edit rng: Rng) -> List<Statement> {
   body_size = rng.between(2, 9)
