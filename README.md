@@ -115,6 +115,10 @@ to a return, and none depends on itself.
 works out a route for each pair that isn't covered, and for no other. That's for a run which doesn't end
 by reporting a bad file or lost output.
 
+**A test passes only if each of its calls returned what it expected.** It makes the calls that were read
+for it, in order and with their arguments. It only fails if one of them is stopped, or returns another number
+than the one that was expected.
+
 ### Where the proofs stop
 **Checked on every run:** each pair that a test exercises is one that was listed, and the search finds
 each missing pair again when it's asked for the route. The tool stops if either check fails.
@@ -123,8 +127,8 @@ each missing pair again when it's asked for the route. The tool stops if either 
 - Reading the source: that a line's words become the right statement, and that a name means the right
   variable, label or routine.
 - The machine's arithmetic and comparisons, `--max-steps`, and that `--max-stack` sets the machine's limit.
-- That a file's tests are read rightly, and that each makes the calls that it lists, runs them to their
-  end and checks their results.
+- That a file's tests and their expected numbers are read rightly, and that each call runs its entry to
+  the end and gives back that entry's result.
 - That the listed pairs are exactly the possible ones, and which lines are left out because no test can
   get there.
 - That a call which a route passes with no `to pass` can return, and that a test can get to the caller

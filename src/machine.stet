@@ -41,8 +41,26 @@ pub fn run(program: Program, test: Test, limits: Limits, edit coverage: Coverage
   claim Machine.new.calls.size == 1
   claim coverage.keeps(old coverage)
 
+  // It makes the test's calls in order, and only goes on from one that returned what it expected.
+  claim before Machine.call(_, _, entry, arguments, _) {
+    test.calls.get(Machine.call.calls.size) is some(listed)
+      and listed.entry == entry
+      and listed.arguments == arguments
+      and latest_call_passed(test)
+  }
+
+  // So a test only passes if each of its calls did.
+  claim if succeeds {
+    Machine.call.calls.size == test.calls.size and latest_call_passed(test)
+  }
+
+  // A call that returns only fails its test if another number was expected of it.
+  claim if fails { Machine.call failed _ or not latest_call_passed(test) }
+
   var machine = Machine.new(program, limits)
-  for call in test.calls {
+  for done, call in test.calls {
+    invariant Machine.call.calls.size == done and latest_call_passed(test)
+
     actual = machine.call(program, call.entry, call.arguments, edit coverage) catch fault {
       fail Failure { line: call.line, problem: :stopped(fault, machine.address) }
     }
@@ -51,6 +69,14 @@ pub fn run(program: Program, test: Test, limits: Limits, edit coverage: Coverage
       fail Failure { line: call.line, problem: :wrong_result(actual, expected) }
     }
   }
+}
+
+// The latest call, if there's been one, returned what the test expected of it.
+spec fn latest_call_passed(test: Test) -> Bool {
+  Machine.call.calls.size == 0
+    or (last Machine.call returned actual
+      and test.calls.get(Machine.call.calls.size - 1) is some(listed)
+      and if listed.expected is some(expected) { actual == expected })
 }
 
 fn Machine.new(program: Program, limits: Limits) -> Machine {
