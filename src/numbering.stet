@@ -35,7 +35,8 @@ pub spec fn is_settled(program: Program) -> Bool {
     and every site in program.reads { site.address < program.code.size }
 }
 
-// Each variable lists all of its own assignments, and no other variable's assignments or reads.
+// Each variable lists all of its own assignments, in order, and no other variable's assignments or
+// reads.
 pub spec fn has_own_lists(program: Program) -> Bool {
   every id, site in program.assignments {
     program.variables.get(site.variable) is some(variable)
@@ -45,6 +46,9 @@ pub spec fn has_own_lists(program: Program) -> Bool {
       every listed in variable.assignments {
         program.assignments.get(listed) is some(site) and site.variable == id
       }
+        and every j in 0..variable.assignments.size {
+          every i in 0..j { variable.assignments[i] < variable.assignments[j] }
+        }
         and every listed in variable.reads {
           program.reads.get(listed) is some(site) and site.variable == id
         }

@@ -10,6 +10,7 @@ import ./search { Search }
 
 pub fn list(program: Program, pairs: Pairs, is_reachable: [Bool], add: fn([u8]) fails io.Error) {
   proved require every pair in pairs.all { pair.has_one_variable(program) }
+  proved require program.is_well_formed() and pairs.has_true_rows(program)
 
   for pair in pairs.all { add("{describe(program, pair)}\n") }
   notes(program, pairs, is_reachable, add)
@@ -22,7 +23,7 @@ pub fn missing(
   edit search: Search,
   add: fn([u8]) fails io.Error,
 ) {
-  proved require identical(search.program, program)
+  proved require identical(search.program, program) and coverage.pairs.has_true_rows(program)
 
   // Each pair that isn't covered gets a route, and no other pair does.
   claim before write_missing(_, pair, _, _) {
@@ -132,6 +133,8 @@ fn describe(program: Program, pair: Pair) -> Text {
 
 // What has no pairs would look fully covered without these notes.
 fn notes(program: Program, pairs: Pairs, is_reachable: [Bool], add: fn([u8]) fails io.Error) {
+  proved require program.is_well_formed() and pairs.has_true_rows(program)
+
   for assignment in pairs.unread(program, is_reachable) { add(unread_line(program, assignment)) }
   add(left_out(program, is_reachable))
 }

@@ -78,6 +78,8 @@ pub fn Search.new(program: Program, flow: Flow) -> Search {
 pub fn Search.from(edit self, assignment: AssignmentId) {
   claim identical(@program, old @program)
   claim @source == assignment or @source is none
+  claim @is_reachable == old @is_reachable
+  claim @is_reachable[@program.assignments[assignment].address] or @found().is_empty()
   claim every read in @found() {
     @program.reads.get(read)?.variable == @program.assignments[assignment].variable
   }
