@@ -119,6 +119,12 @@ by reporting a bad file or lost output.
 for it, in order and with their arguments. It only fails if one of them is stopped, or returns another number
 than the one that was expected.
 
+**No assignment is left out of a report.** Apart from `global` lines, each one has a pair, or gets an
+`unread` line with its own variable and line, or has its line passed to one of the two other notes. The
+unread ones are exactly those, apart from `global` lines, that have no pair and that were found to be in a
+test's reach. Each is found once, by variable and then as in the source. One that was found to be out of
+reach has no pair.
+
 ### Where the proofs stop
 **Checked on every run:** each pair that a test exercises is one that was listed, and the search finds
 each missing pair again when it's asked for the route. The tool stops if either check fails.
@@ -133,8 +139,9 @@ each missing pair again when it's asked for the route. The tool stops if either 
   get there.
 - That a call which a route passes with no `to pass` can return, and that a test can get to the caller
   in which a route resumes.
-- The output: turning a route's steps into its printed lines, printing them, the notes about lines that
-  are left out, the failures, the totals and the exit codes.
+- That the two notes about lines that are left out name no assignment that has a pair or is unread.
+- The output: turning a route's steps into its printed lines, printing them, the pairs and the `unread`
+  lines, the text of the two notes, the failures, the totals and the exit codes.
 
 ## Speed
 On one core, the machine ran about 300 million statements a second while recording pairs, or 30 million

@@ -56,6 +56,8 @@ fn read_tests(file: cli.File, assembled: Program) -> TestFile {
 }
 
 fn list(program_file: cli.File) -> u8 {
+  claim if succeeds { report.list returned _ }
+
   assembled = read_program(program_file)
   graph = Flow.new(assembled)
   var finder = Search.new(assembled, graph)

@@ -97,7 +97,7 @@ pub fn Pairs.new(program: Program, edit search: Search) -> Pairs {
   pairs
 }
 
-spec fn Pairs.is_unread(self, program: Program, is_reachable: [Bool], assignment: Int) -> Bool {
+pub spec fn Pairs.is_unread(self, program: Program, is_reachable: [Bool], assignment: Int) -> Bool {
   program.assignments.get(assignment) is some(site)
     and site.address >= program.global_count
     and is_reachable.get(site.address) == true

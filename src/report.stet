@@ -4,13 +4,14 @@ import printf
 import ./coverage { Coverage }
 import ./machine { Failure }
 import ./pairs { Pair, Pairs }
-import ./program { Address, AssignmentId, Program }
+import ./program { Address, AssignmentId, Program, Site }
 import ./routes { Route }
 import ./search { Search }
 
 pub fn list(program: Program, pairs: Pairs, is_reachable: [Bool], add: fn([u8]) fails io.Error) {
   proved require every pair in pairs.all { pair.has_one_variable(program) }
   proved require program.is_well_formed() and pairs.has_true_rows(program)
+  claim if succeeds { notes(program, pairs, is_reachable) returned _ }
 
   for pair in pairs.all { add("{describe(program, pair)}\n") }
   notes(program, pairs, is_reachable, add)
@@ -34,6 +35,10 @@ pub fn missing(
     every bit, listed in coverage.pairs.all {
       coverage.is_covered(bit) or write_missing(pair: listed) called
     }
+  }
+
+  claim if succeeds {
+    notes(program, coverage.pairs, old search.is_reachable) returned _
   }
 
   var text = ""
@@ -135,18 +140,57 @@ fn describe(program: Program, pair: Pair) -> Text {
 fn notes(program: Program, pairs: Pairs, is_reachable: [Bool], add: fn([u8]) fails io.Error) {
   proved require program.is_well_formed() and pairs.has_true_rows(program)
 
-  for assignment in pairs.unread(program, is_reachable) { add(unread_line(program, assignment)) }
+  // No assignment goes unmentioned, and one that has a pair or is out of reach isn't called unread.
+  claim if succeeds {
+    every id, site in program.assignments {
+      site.address < program.global_count
+        or pairs.has_any_of(id)
+        or any unread_line(_, named) returned _ { named == id }
+        or is_noted(program, site)
+    }
+  }
+
+  claim before unread_line(_, named) { pairs.is_unread(program, is_reachable, named) }
+
+  unread = pairs.unread(program, is_reachable)
+  for done, assignment in unread {
+    invariant every earlier in unread[..done] { unread_line(assignment: earlier) returned _ }
+
+    add(unread_line(program, assignment))
+  }
+
   add(left_out(program, is_reachable))
 }
 
 fn unread_line(program: Program, assignment: AssignmentId) -> Text {
+  spec name = program.variables[program.assignments[assignment].variable].name
+  spec assigned_at = program.origins[program.assignments[assignment].address].line
+  claim result == "unread {name}: line {assigned_at}\n"
+
   site = program.assignments[assignment]
   "unread {program.variables[site.variable].name}: line {program.origins[site.address].line}\n"
 }
 
+// The site's line has been given to one of the two notes.
+spec fn is_noted(program: Program, site: Site) -> Bool {
+  program.origins.get(site.address) is some(origin)
+    and any note(_, lines) returned _ { lines.has(origin.line) }
+}
+
 fn left_out(program: Program, is_reachable: [Bool]) -> Text {
+  claim every site in program.assignments {
+    is_reachable.get(site.address) == true or is_noted(program, site)
+  }
+
   var unreached = List<Int>(), waiting = List<Int>()
-  for site in program.assignments + program.reads {
+  for done, site in program.assignments + program.reads {
+    invariant every id, earlier in program.assignments {
+      id >= done
+        or is_reachable.get(earlier.address) == true
+        or (program.origins.get(earlier.address) is some(origin)
+          and (unreached.has(origin.line) or waiting.has(origin.line)))
+    }
+
     if is_reachable[site.address] { continue }
     line = program.origins[site.address].line
     if program.code[site.address] is :receive(_) and is_reachable[site.address - 1] {
