@@ -81,14 +81,11 @@ pub fn Pairs.new(program: Program, edit search: Search) -> Pairs {
       for read in search.found() {
         invariant earlier.is_prefix_of(pairs.all)
         invariant every at in start..pairs.all.size { pairs.all[at].assignment == assignment }
-        invariant every pair in pairs.all { pair.is_sound(program, old search.is_reachable) }
 
         pairs.all.push(Pair { assignment, read })
       }
 
       pairs.all[start..].sort_by_int(pair => pair.read)
-      prove earlier.is_prefix_of(pairs.all)
-      prove every at in start..pairs.all.size { pairs.all[at].assignment == assignment }
       prove if start < pairs.all.size { pairs.all[start].assignment == assignment }
       pairs.rows[assignment] = Row { start, end: pairs.all.size }
     }
@@ -131,17 +128,6 @@ pub fn Pairs.unread(self, program: Program, is_reachable: [Bool]) -> List<Assign
 
   var unread = List<AssignmentId>()
   for id, variable in program.variables {
-    invariant is_in_order(program, unread)
-    invariant every named in unread {
-      @is_unread(program, is_reachable, named) and is_passed(program, named, id, 0)
-    }
-
-    invariant every other in 0..program.assignments.size {
-      if @is_unread(program, is_reachable, other) and is_passed(program, other, id, 0) {
-        any named in unread { named == other }
-      }
-    }
-
     for done, assignment in variable.assignments {
       invariant is_in_order(program, unread)
       invariant every named in unread {
