@@ -16,6 +16,9 @@ None.
 7. No assignment goes unmentioned. Apart from `global` lines, each one has a pair in `list`, or is named
    as unread, or is named by one of the two notes on lines that are left out, and just one of those is so.
 8. A test passes only if each of its calls returned what it expected.
+9. Each pair is just one of covered, excused and missing, and excuses never change which are covered.
+10. A pair is excused only if an excuse names it.
+11. Every draft, once given a reason, names its own pair and no other.
 
 ## Other rules that a user would notice
 - A line that names a variable twice has one read of it. A line reads from left to right, and then
@@ -27,13 +30,23 @@ None.
 - Both commands print `unread x: line 6` for each assignment that a test can get to and that has no
   pair, whatever the tests cover. Reads in code that no test can get to don't count. Each unread parameter
   has a line of its own, with its header's number. A `global` line is never named.
-- The `unread` lines are in the order of the pairs. They come after the pairs or the routes and before the
-  two notes, with no blank line of their own. They change neither the totals nor the exit code.
+- The `unread` lines are in the order of the pairs. They come after the pairs, or the routes, drafts and
+  `excused` lines, and before the two notes, with no blank line of their own. They change neither the totals
+  nor the exit code.
 - Pairs are listed by variable (the globals, then each routine's locals as they first appear), then
   by the assignment's line, then by the read's.
 - A test stops at its first failure, and the other tests still run. Failures are printed on
   standard output as they happen. If a test failed and pairs are missing too, the exit code is 3.
-- No test runs unless all the files are valid. Only the first mistake is reported.
+- No test runs unless all the files are valid. Only the first mistake is reported: the program is read
+  first, then the tests, and then the excuses.
+- A reason is blank if it has nothing but whitespace, of any kind. It may hold a `#`, but not a `"`.
+- Blank lines and comments may stand between an excuse's three lines. An excuse that the file's end cuts
+  short is reported at its first line, and any other mistake at its own.
+- An excuse is malformed if it has nothing after a colon, or a reserved word for a name, as in `to global`.
+  Any other text after a colon is only compared with the routine's lines.
+- A routine's header and its `end` are among its lines, and `x = f()` is one line.
+- Each excuse is judged by itself. One that names a pair which isn't covered is never needless, even if an
+  earlier excuse names that pair too.
 - A program is refused if it has no entry, if a routine reads a local that it never assigns, or if a
   parameter has a global's name.
 - Lines end with LF or CR LF. A file is refused if it has a CR in the middle of a line.
