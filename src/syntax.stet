@@ -1,4 +1,4 @@
-// The words, numbers and errors that programs and test files have in common.
+// The words, numbers and errors that programs, tests and excuses have in common.
 import scan
 
 pub data SyntaxError { line: Int, message: Text }
@@ -82,6 +82,9 @@ pub fn Line.quoted(edit self) -> Text {
   @skip("\"")
   text
 }
+
+// Reads all that's left before the comment.
+pub fn Line.rest(edit self) -> Text { @scanner.eat_until('#').trim() }
 
 // Reads the rest of a list such as `(a, b)`, whose opening parenthesis has been consumed.
 pub fn Line.items<T>(edit self, item: fn(edit Line) -> T fails SyntaxError) -> List<T> {

@@ -1,0 +1,74 @@
+// Reads a file of excuses. README.md describes the format.
+import ./line_names { LineName }
+import ./syntax { Line, SyntaxError }
+
+pub type From = global | line(LineName)
+pub type To = any_read | line(LineName)
+
+// The part of an excuse that says which pairs it's about.
+pub data Subject { variable: Text, from: From, to: To }
+
+pub data Excuse { first_line: Int, reason: Text, subject: Subject }
+
+data Heading { line: Int, variable: Text, reason: Text }
+
+// The line that has to come next, with what's been read of its excuse.
+type Expected = heading | from(Heading) | to(Heading, From)
+
+pub fn parse(source: Str) -> List<Excuse> {
+  var excuses = List<Excuse>(), expected = Expected.heading
+  syntax.each_line(source, (edit line) => {
+    expected = match expected {
+      :heading => :from(parse_heading(edit line))
+      :from(heading) => :to(heading, parse_from(edit line))
+      :to(heading, from) => {
+        subject = Subject { variable: heading.variable, from, to: parse_to(edit line) }
+        excuses.push(Excuse { first_line: heading.line, reason: heading.reason, subject })
+        :heading
+      }
+    }
+  })
+
+  if expected is :from(heading) | :to(heading, _) {
+    fail SyntaxError { line: heading.line, message: "the file ends before this excuse does" }
+  }
+
+  excuses
+}
+
+fn parse_heading(edit line: Line) -> Heading {
+  if not line.eat_keyword("excuse") { fail line.error("expected 'excuse'") }
+  variable = line.name()
+  reason = line.quoted()
+  if reason.is_blank() { fail line.error("an excuse needs a reason") }
+  Heading { line: line.number, variable, reason }
+}
+
+fn parse_from(edit line: Line) -> From {
+  if not line.eat_keyword("from") { fail line.error("expected 'from'") }
+  if line.eat_keyword("global") { return :global }
+  routine = line.name()
+  :line(parse_line_name(edit line, routine))
+}
+
+fn parse_to(edit line: Line) -> To {
+  if not line.eat_keyword("to") { fail line.error("expected 'to'") }
+  routine = line.name()
+  if routine == "any" and line.is_finished() { return :any_read }
+  :line(parse_line_name(edit line, routine))
+}
+
+fn parse_line_name(edit line: Line, routine: Str) -> LineName {
+  var place = 1, count = 1
+  if line.is_at_integer() {
+    place = line.integer()
+    if not line.eat_keyword("of") { fail line.error("expected 'of'") }
+    count = line.integer()
+    if not (1 <= place <= count) { fail line.error("a line can't be {place} of {count}") }
+  }
+
+  line.skip(":")
+  text = line.rest()
+  if text.is_empty() { fail line.error("expected one of the routine's lines") }
+  LineName { routine, text, place, count }
+}
