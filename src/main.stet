@@ -3,7 +3,9 @@ import cli
 import io
 import system
 import ./assembler
+import ./audit { Audit }
 import ./coverage { Coverage }
+import ./excuses { Excuse }
 import ./flow { Flow }
 import ./machine { Limits }
 import ./pairs { Pairs }
@@ -26,9 +28,13 @@ data CoverOptions {
   max_steps: Limit?,  // fail a test that runs more statements than this
   // fail a test that has more calls and locals at once than this
   max_stack: Limit = machine.default_max_stack,
+  excuses: cli.File?,  // don't count the pairs that this file names as missing
 }
 
-CoverOptions is cli.Cli { max_steps as "--max-steps N", max_stack as "--max-stack N" }
+CoverOptions is cli.Cli {
+  max_steps as "--max-steps N", max_stack as "--max-stack N", excuses as "--excuses FILE"
+}
+
 Command is cli.Cli
 
 const exit_ok: u8 = 0
@@ -53,6 +59,11 @@ fn read_tests(file: cli.File, assembled: Program) -> TestFile {
   source = io.read_text(file.path())
   tests = suite.parse(source, assembled) catch error { fail BadFile { name: file.text(), error } }
   TestFile { name: file.text(), tests }
+}
+
+fn read_excuses(file: cli.File) -> List<Excuse> {
+  source = io.read_text(file.path())
+  excuses.parse(source) catch error { fail BadFile { name: file.text(), error } }
 }
 
 fn list(program_file: cli.File) -> u8 {
@@ -127,19 +138,30 @@ fn cover(program_file: cli.File, test_files: [cli.File], options: CoverOptions) 
 
   assembled = read_program(program_file)
   suites = test_files.map(file => read_tests(file, assembled))
+  offered = if options.excuses is some(file) { read_excuses(file) } else { List<Excuse>() }
   graph = Flow.new(assembled)
   var finder = Search.new(assembled, graph)
   table = Pairs.new(assembled, edit finder)
-  var seen = Coverage.new(table, assembled.reads.size), failed_count = 0
+  var seen = Coverage.new(table, assembled.reads.size), code = exit_ok
   limits = Limits { max_steps: options.max_steps, max_stack: options.max_stack }
   io.with_stdout(add => {
     failed_count = run_tests(assembled, suites, limits, edit seen, add)
-    report.missing(assembled, seen, edit finder, add)
-    add(report.totals(suites.sum(file => file.tests.size), failed_count, seen))
+    audited = Audit.new(assembled, seen, offered)
+    report.missing(assembled, audited, edit finder, add)
+    test_count = suites.sum(file => file.tests.size)
+    add(
+      report.totals(test_count, failed_count, audited, shows_excused: options.excuses is not none)
+    )
+    code = exit_code(failed_count, audited)
   })
 
+  code
+}
+
+fn exit_code(failed_count: Int, audited: Audit) -> u8 {
   if failed_count > 0 { return exit_test_failed }
-  if seen.covered_count() < table.all.size { exit_pairs_missing } else { exit_ok }
+  if audited.has_missing_pair() { return exit_pairs_missing }
+  exit_ok
 }
 
 fn run(command: Command) -> u8 {

@@ -457,3 +457,118 @@ test "a reader that goes away ends the tool with 141" with scenarios {
     expect process.wait_for_exit(1m) == 141
   })
 }
+
+fn run_cover(source: Str, tests: Str, offered: Str, options: Str = "--excuses e") -> CommandResult {
+  write_file("p", source)
+  write_file("t", tests)
+  write_file("e", offered)
+  run_command("cover p t {options}")
+}
+
+const fees = """
+  entry pay(express, member)
+    fee = 0
+    if express == 0 goto a
+    fee = 900
+  a:
+    if member == 0 goto b
+    if express == 0 goto b
+    fee=fee-400   # members pay less
+  b:
+    return fee
+  end
+  """
+
+const adder = "entry f(a, b)\n  c = a + b\n  return c\nend\n"
+
+test "an excused pair is no longer missing" with scenarios {
+  tests = "test \"fees\"\n  pay(0, 1) == 0\n  pay(1, 0) == 900\n  pay(1, 1) == 500\n"
+  offered = """
+    excuse fee "express can't be both 0 and not 0"
+      from pay: fee = 0
+      to pay: fee = fee - 400
+    """
+  expected = """
+    excused fee: line 2 -> line 8: express can't be both 0 and not 0
+    1 of 1 test passed, 7 of 8 pairs covered, 1 excused
+
+    """
+  with_tool(() => {
+    expect run_cover(fees, tests, offered) == CommandResult { stdout: expected }
+  })
+}
+
+test "from global, to any and a routine called any, where the first reason wins" with scenarios {
+  source = """
+    global sum = 0
+    entry begin()
+      sum = 0
+    end
+    entry add(n)
+      sum = sum + n
+    end
+    entry any()
+      return sum
+    end
+    """
+  tests = "test \"sale\"\n  any() == 0\n  begin()\n  add(2)\n  add(3)\n  any() == 5\n"
+  offered = """
+    # Agreed at review.
+    excuse sum "empty sales are refused, see #12"
+      from begin: sum = 0
+      to any: return sum   # the routine
+    excuse sum "a later reason"
+      from begin 1 of 1: sum = 0
+      to any
+    excuse sum "every sale starts with begin"
+      from global
+      to any
+    """
+  expected = """
+    excused sum: line 1 -> line 6: every sale starts with begin
+    excused sum: line 3 -> line 9: empty sales are refused, see #12
+    1 of 1 test passed, 5 of 7 pairs covered, 2 excused
+
+    """
+  with_tool(() => {
+    expect run_cover(source, tests, offered) == CommandResult { stdout: expected }
+  })
+}
+
+test "an earlier to any gives the reason, and control characters are replaced" with scenarios {
+  offered = """
+    excuse c "a\tb\u{1b}"
+      from f: c = a + b
+      to any
+    excuse c "later"
+      from f: c = a + b
+      to f: return c
+    """
+  with_tool(() => {
+    expect run_cover(adder, "", offered).stdout.lines().last_items(2) == [
+      "excused c: line 2 -> line 3: a\u{fffd}b\u{fffd}",
+      "0 of 0 tests passed, 0 of 3 pairs covered, 1 excused",
+    ]
+  })
+}
+
+test "the totals count the excused pairs even if the file is empty" with scenarios {
+  with_tool(() => {
+    expect run_cover(adder, "test \"a\"\nf(1, 2)", "")
+      == CommandResult { stdout: "1 of 1 test passed, 3 of 3 pairs covered, 0 excused\n" }
+  })
+}
+
+test "no test runs if the excuses can't be read" with scenarios {
+  pasted = """
+    # missing b: line 1 -> line 2
+    excuse b ""
+      from f: entry f(a, b)
+      to f: c = a + b
+    """
+  tests = "test \"wrong\"\n  f(1, 2) == 4\n"
+  with_tool(() => {
+    expect run_cover(adder, tests, pasted) == refusal("e:2: an excuse needs a reason")
+    expect run_command("cover p t --excuses absent") == refusal("absent: no such file or folder")
+  })
+}

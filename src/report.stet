@@ -1,7 +1,7 @@
 // Writes what the commands print.
 import io
 import printf
-import ./coverage { Coverage }
+import ./audit { Audit }
 import ./machine { Failure }
 import ./pairs { Pair, Pairs }
 import ./program { Address, AssignmentId, Program, Site }
@@ -18,32 +18,30 @@ pub fn list(program: Program, pairs: Pairs, is_reachable: [Bool], add: fn([u8]) 
   add("{pairs.all.size.with_noun("pair", "pairs")}\n")
 }
 
-pub fn missing(
-  program: Program,
-  coverage: Coverage,
-  edit search: Search,
-  add: fn([u8]) fails io.Error,
-) {
-  proved require identical(search.program, program) and coverage.pairs.has_true_rows(program)
+pub fn missing(program: Program, audit: Audit, edit search: Search, add: fn([u8]) fails io.Error) {
+  proved require identical(search.program, program) and audit.coverage.pairs.has_true_rows(program)
 
-  // Each pair that isn't covered gets a route, and no other pair does.
+  // Each missing pair gets a route, and no other pair does.
   claim before write_missing(_, pair, _, _) {
-    any bit, listed in coverage.pairs.all { listed == pair and not coverage.is_covered(bit) }
-  }
-
-  claim if succeeds {
-    every bit, listed in coverage.pairs.all {
-      coverage.is_covered(bit) or write_missing(pair: listed) called
+    any bit, listed in audit.coverage.pairs.all {
+      listed == pair and audit.standing(bit) is :missing
     }
   }
 
   claim if succeeds {
-    notes(program, coverage.pairs, old search.is_reachable) returned _
+    every bit, listed in audit.coverage.pairs.all {
+      if audit.standing(bit) is :missing { write_missing(pair: listed) called }
+    }
   }
 
+  claim if succeeds {
+    notes(program, audit.coverage.pairs, old search.is_reachable) returned _
+  }
+
+  pairs = audit.coverage.pairs
   var text = ""
-  for bit, pair in coverage.pairs.all {
-    if coverage.is_covered(bit) { continue }
+  for bit, pair in pairs.all {
+    if audit.standing(bit) is not :missing { continue }
     if search.source != pair.assignment { search.from(pair.assignment) }
 
     text.clear()
@@ -51,7 +49,17 @@ pub fn missing(
     add(text)
   }
 
-  notes(program, coverage.pairs, search.is_reachable, add)
+  for bit, pair in pairs.all {
+    if audit.standing(bit) is :excused(first) {
+      add(excused_line(program, pair, audit.excuses[first].reason))
+    }
+  }
+
+  notes(program, pairs, search.is_reachable, add)
+}
+
+fn excused_line(program: Program, pair: Pair, reason: Str) -> Text {
+  printf.replace_control_chars("excused {describe(program, pair)}: {reason}") + "\n"
 }
 
 fn write_missing(program: Program, pair: Pair, route: Route, edit text: Text) {
@@ -114,11 +122,13 @@ pub fn failure(program: Program, file: Str, test_name: Str, failure: Failure) ->
   printf.replace_control_chars("failed \"{test_name}\" at {file}:{failure.line}: {problem}") + "\n"
 }
 
-pub fn totals(test_count: Int, failed_count: Int, coverage: Coverage) -> Text {
+pub fn totals(test_count: Int, failed_count: Int, audit: Audit, shows_excused: Bool) -> Text {
   tests = test_count.with_noun("test", "tests")
-  pairs = coverage.pairs.all.size.with_noun("pair", "pairs")
+  pairs = audit.coverage.pairs.all.size.with_noun("pair", "pairs")
   passed = (test_count - failed_count).with_commas()
-  "{passed} of {tests} passed, {coverage.covered_count().with_commas()} of {pairs} covered\n"
+  covered = audit.coverage.covered_count().with_commas()
+  excused = if shows_excused { ", {audit.excused_count().with_commas()} excused" } else { "" }
+  "{passed} of {tests} passed, {covered} of {pairs} covered{excused}\n"
 }
 
 fn describe(program: Program, pair: Pair) -> Text {

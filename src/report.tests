@@ -1,5 +1,6 @@
 import random
 import ./assembler
+import ./coverage { Coverage }
 import ./flow { Flow }
 import ./plain_pairs { DeadLines }
 import ./plain_routes
@@ -11,12 +12,8 @@ fn all_routes(source: Str) -> Text {
   graph = Flow.new(assembled)
   var finder = Search.new(assembled, graph), output = List<u8>()
   table = Pairs.new(assembled, edit finder)
-  missing(
-    assembled,
-    Coverage.new(table, assembled.reads.size),
-    edit finder,
-    bytes => output.extend(bytes),
-  )
+  seen = Coverage.new(table, assembled.reads.size)
+  missing(assembled, Audit.new(assembled, seen, []), edit finder, bytes => output.extend(bytes))
   output.utf8_lossy()
 }
 
