@@ -8,33 +8,48 @@ import ./program { Program }
 // An excused pair has the position of the first excuse that names it.
 pub type Standing = covered | excused(Size) | missing
 
+// An excuse names no pair, or only covered ones, or one that isn't covered.
+pub type Verdict = stale | needless | needed
+
 // A subject whose lines have been found. With no numbers, it's `from global` and `to any`.
 data Span { variable: Text, from: Int?, to: Int? }
 
 pub type Audit {
   pub readonly coverage: read Coverage,
   pub readonly excuses: [Excuse],
-  excused: Map<Size, Size>,  // From a pair's position to its excuse's.
+  pub readonly verdicts: List<Verdict>,  // There's one for each excuse.
+  excused: Map<Size, Size>,              // From a pair's position to its excuse's.
 }
 
 // Each pair looks for its excuses. The other way around, many copies of one `to any` would each
 // visit all of its pairs.
 pub fn Audit.new(program: Program, coverage: Coverage, excuses: [Excuse]) -> Audit {
-  if excuses.is_empty() { return Audit { coverage, excuses, excused: Map() } }
+  if excuses.is_empty() {
+    return Audit { coverage, excuses, verdicts: [], excused: Map() }
+  }
 
   index = LineIndex.new(program)
   spans = excuses.map(excuse => locate(index, excuse.subject))
   firsts = first_positions(spans)
-  var excused = Map<Size, Size>()
+  var excused = Map<Size, Size>(), covered = Set<Span>(), uncovered = Set<Span>()
   for bit, pair in coverage.pairs.all {
-    if coverage.is_covered(bit) { continue }
-    span = span_of(program, pair)
-    exact = firsts.get(span)
-    wide = firsts.get(Span { ..span, to: none })
-    if earlier(exact, wide) is some(first) { excused[bit] = first }
+    exact = span_of(program, pair)
+    wide = Span { ..exact, to: none }
+    first = earlier(firsts.get(exact), firsts.get(wide)) else continue
+    if not coverage.is_covered(bit) { excused[bit] = first }
+
+    edit matched = if coverage.is_covered(bit) { covered } else { uncovered }
+    if firsts.has(exact) { matched.add(exact) }
+    if firsts.has(wide) { matched.add(wide) }
   }
 
-  Audit { coverage, excuses, excused }
+  verdicts = spans.map(located => match located {
+    some(span) if uncovered.has(span) => Verdict.needed
+    some(span) if covered.has(span) => Verdict.needless
+    else => Verdict.stale
+  })
+
+  Audit { coverage, excuses, verdicts, excused }
 }
 
 // `bit` is the pair's position in the table.

@@ -41,6 +41,7 @@ const exit_ok: u8 = 0
 const exit_pairs_missing: u8 = 1
 const exit_bad_input: u8 = 2
 const exit_test_failed: u8 = 3
+const exit_excuse_unneeded: u8 = 4
 
 data TestFile { name: Text, tests: List<Test> }
 data BadFile { name: Text, error: SyntaxError }
@@ -148,6 +149,7 @@ fn cover(program_file: cli.File, test_files: [cli.File], options: CoverOptions) 
     failed_count = run_tests(assembled, suites, limits, edit seen, add)
     audited = Audit.new(assembled, seen, offered)
     report.missing(assembled, audited, edit finder, add)
+    if options.excuses is some(file) { report.unneeded(file.text(), audited, add) }
     test_count = suites.sum(file => file.tests.size)
     add(
       report.totals(test_count, failed_count, audited, shows_excused: options.excuses is not none)
@@ -161,6 +163,7 @@ fn cover(program_file: cli.File, test_files: [cli.File], options: CoverOptions) 
 fn exit_code(failed_count: Int, audited: Audit) -> u8 {
   if failed_count > 0 { return exit_test_failed }
   if audited.has_missing_pair() { return exit_pairs_missing }
+  if audited.verdicts.any(verdict => verdict is not :needed) { return exit_excuse_unneeded }
   exit_ok
 }
 

@@ -572,3 +572,138 @@ test "no test runs if the excuses can't be read" with scenarios {
     expect run_command("cover p t --excuses absent") == refusal("absent: no such file or folder")
   })
 }
+
+test "an excuse survives moved lines, and is stale once its line is gone" with scenarios {
+  source = """
+    # Lines have moved.
+    entry pay(express, member)
+      spare = 1
+      fee = 0
+      if express == 0 goto a
+      fee = 900
+    a:
+      if member == 0 goto b
+      if express == 0 goto b
+      fee=fee-400   # members pay less
+    b:
+      return fee
+    end
+    """
+  tests = "test \"fees\"\n  pay(0, 1) == 0\n  pay(1, 1) == 500\n"
+  offered = """
+    excuse fee "express can't be both 0 and not 0"
+      from pay: fee = 0
+      to pay: fee = fee - 400
+
+    excuse fee "the old price"
+      from pay: fee = 800
+      to pay: return fee
+    """
+  expected = """
+    missing fee: line 6 -> line 12
+        assign     6  fee = 900
+        true       8  if member == 0 goto b
+        read      12  return fee
+
+    excused fee: line 4 -> line 10: express can't be both 0 and not 0
+    unread spare: line 3
+    stale excuse at e:5: it names no pair
+    1 of 1 test passed, 6 of 8 pairs covered, 1 excused
+
+    """
+  with_tool(() => {
+    expect run_cover(source, tests, offered) == CommandResult { exit_code: 1, stdout: expected }
+  })
+}
+
+const repeats = """
+  global g = 7
+  entry f(a, x)
+    if a == 0 goto one
+    x = x + g
+  one:
+    if a == 1 goto two
+    x=x+g  # again
+  two:
+    return x
+  end
+  """
+
+test "stale and needless excuses are named in file order, and the exit code is 4" with scenarios {
+  tests = "test \"one\"\n  f(1, 1) == 8\n  f(0, 1) == 8\n"
+  offered = """
+    excuse x "a can't be both 0 and 1"
+      from f: entry f(a,x)
+      to f: return x
+    excuse x "written when there was one such line"
+      from f: x = x + g
+      to any
+    excuse x "tested since"
+      from f 2 of 2: x = x + g
+      to any
+    excuse x "written when there were three"
+      from f 1 of 3: x = x + g
+      to f 2 of 3: x = x + g
+    excuse x "callers pass only 0 or 1"
+      from f 1 of 2: x = x + g
+      to f 2 of 2: x = x + g
+    excuse y "its routine is gone"
+      from old: y = 1
+      to old: return y
+    """
+  expected = """
+    excused x: line 2 -> line 9: a can't be both 0 and 1
+    excused x: line 4 -> line 7: callers pass only 0 or 1
+    stale excuse at e:4: it names no pair
+    needless excuse at e:7: tests cover it
+    stale excuse at e:10: it names no pair
+    stale excuse at e:16: it names no pair
+    1 of 1 test passed, 8 of 10 pairs covered, 2 excused
+
+    """
+  with_tool(() => {
+    expect run_cover(repeats, tests, offered) == CommandResult { exit_code: 4, stdout: expected }
+  })
+}
+
+test "even a test that fails makes an excuse needless" with scenarios {
+  tests = "test \"wrong\"\n  f(1, 2) == 4\n"
+  offered = """
+    excuse a "not sold yet"
+      from f: entry f(a, b)
+      to f: c = a + b
+    """
+  expected = """
+    failed "wrong" at t:2: expected 4, but got 3
+    needless excuse at e:1: tests cover it
+    0 of 1 test passed, 3 of 3 pairs covered, 0 excused
+
+    """
+  with_tool(() => {
+    expect run_cover(adder, tests, offered) == CommandResult { exit_code: 3, stdout: expected }
+  })
+}
+
+test "each copy of an excuse is judged by itself, after the notes" with scenarios {
+  source = "entry f(a, b)\nif a == 0 goto l\nreturn a\nl:\nreturn\nb = 1\nend"
+  partly = "excuse a \"r\"\nfrom f: entry f(a, b)\nto any\n"
+  tested = partly.replace("any", "f: if a == 0 goto l")
+  unread = partly.replace("excuse a", "excuse b")
+  local = "excuse a \"r\"\nfrom global\nto any\n"
+  expected = """
+    excused a: line 1 -> line 3: r
+    unread b: line 1
+    left out, since no test can get there: line 6
+    needless excuse at e\u{fffd}:7: tests cover it
+    needless excuse at e\u{fffd}:10: tests cover it
+    stale excuse at e\u{fffd}:13: it names no pair
+    stale excuse at e\u{fffd}:16: it names no pair
+    1 of 1 test passed, 1 of 2 pairs covered, 1 excused
+
+    """
+  with_tool(() => {
+    write_file("e\u{1b}", partly.repeat(2) + tested.repeat(2) + unread + local)
+    expect run_cover(source, "test \"a\"\nf(0, 0)", "", "--excuses e\u{1b}")
+      == CommandResult { exit_code: 4, stdout: expected }
+  })
+}

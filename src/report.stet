@@ -122,6 +122,18 @@ pub fn failure(program: Program, file: Str, test_name: Str, failure: Failure) ->
   printf.replace_control_chars("failed \"{test_name}\" at {file}:{failure.line}: {problem}") + "\n"
 }
 
+// Names each excuse that's stale or needless.
+pub fn unneeded(file: Str, audit: Audit, add: fn([u8]) fails io.Error) {
+  shown = printf.replace_control_chars(file)
+  for at, excuse in audit.excuses {
+    match audit.verdicts[at] {
+      :stale => add("stale excuse at {shown}:{excuse.first_line}: it names no pair\n")
+      :needless => add("needless excuse at {shown}:{excuse.first_line}: tests cover it\n")
+      :needed => {}
+    }
+  }
+}
+
 pub fn totals(test_count: Int, failed_count: Int, audit: Audit, shows_excused: Bool) -> Text {
   tests = test_count.with_noun("test", "tests")
   pairs = audit.coverage.pairs.all.size.with_noun("pair", "pairs")
