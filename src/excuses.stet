@@ -1,5 +1,6 @@
-// Reads a file of excuses. README.md describes the format.
-import ./line_names { LineName }
+// Reads a file of excuses, and drafts new ones. README.md describes the format.
+import ./line_names { LineIndex, LineName }
+import ./pairs { Pair }
 import ./syntax { Line, SyntaxError }
 
 pub type From = global | line(LineName)
@@ -71,4 +72,30 @@ fn parse_line_name(edit line: Line, routine: Str) -> LineName {
   text = line.rest()
   if text.is_empty() { fail line.error("expected one of the routine's lines") }
   LineName { routine, text, place, count }
+}
+
+pub fn subject_of(index: LineIndex, pair: Pair) -> Subject {
+  program = index.program
+  site = program.assignments[pair.assignment]
+  Subject {
+    variable: program.variables[site.variable].name,
+    from: if site.address < program.test_address() {
+      :global
+    } else {
+      :line(index.name_of(site.address))
+    },
+    to: :line(index.name_of(program.reads[pair.read].address)),
+  }
+}
+
+// Returns an excuse whose reason is still to be written.
+pub fn draft(subject: Subject) -> Text {
+  from = if subject.from is :line(name) { spell(name) } else { "global" }
+  to = if subject.to is :line(name) { spell(name) } else { "any" }
+  "excuse {subject.variable} \"\"\n  from {from}\n  to {to}\n"
+}
+
+fn spell(name: LineName) -> Text {
+  numbers = if name.count == 1 { "" } else { " {name.place} of {name.count}" }
+  "{name.routine}{numbers}: {name.text}"
 }

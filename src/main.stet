@@ -29,6 +29,7 @@ data CoverOptions {
   // fail a test that has more calls and locals at once than this
   max_stack: Limit = machine.default_max_stack,
   excuses: cli.File?,  // don't count the pairs that this file names as missing
+  draft: Bool,         // print each missing pair as an excuse to paste, in place of its route
 }
 
 CoverOptions is cli.Cli {
@@ -148,7 +149,7 @@ fn cover(program_file: cli.File, test_files: [cli.File], options: CoverOptions) 
   io.with_stdout(add => {
     failed_count = run_tests(assembled, suites, limits, edit seen, add)
     audited = Audit.new(assembled, seen, offered)
-    report.missing(assembled, audited, edit finder, add)
+    report.missing(assembled, audited, options.draft, edit finder, add)
     if options.excuses is some(file) { report.unneeded(file.text(), audited, add) }
     test_count = suites.sum(file => file.tests.size)
     add(

@@ -2,6 +2,8 @@
 import io
 import printf
 import ./audit { Audit }
+import ./excuses
+import ./line_names { LineIndex }
 import ./machine { Failure }
 import ./pairs { Pair, Pairs }
 import ./program { Address, AssignmentId, Program, Site }
@@ -18,8 +20,44 @@ pub fn list(program: Program, pairs: Pairs, is_reachable: [Bool], add: fn([u8]) 
   add("{pairs.all.size.with_noun("pair", "pairs")}\n")
 }
 
-pub fn missing(program: Program, audit: Audit, edit search: Search, add: fn([u8]) fails io.Error) {
+pub fn missing(
+  program: Program,
+  audit: Audit,
+  as_drafts: Bool,
+  edit search: Search,
+  add: fn([u8]) fails io.Error,
+) {
   proved require identical(search.program, program) and audit.coverage.pairs.has_true_rows(program)
+
+  claim if succeeds {
+    if as_drafts {
+      each_draft(program, audit) returned _
+    } else {
+      each_route(program, audit) returned _
+    }
+  }
+
+  claim if succeeds {
+    notes(program, audit.coverage.pairs, old search.is_reachable) returned _
+  }
+
+  if as_drafts {
+    each_draft(program, audit, add)
+  } else {
+    each_route(program, audit, edit search, add)
+  }
+
+  for bit, pair in audit.coverage.pairs.all {
+    if audit.standing(bit) is :excused(first) {
+      add(excused_line(program, pair, audit.excuses[first].reason))
+    }
+  }
+
+  notes(program, audit.coverage.pairs, search.is_reachable, add)
+}
+
+fn each_route(program: Program, audit: Audit, edit search: Search, add: fn([u8]) fails io.Error) {
+  proved require identical(search.program, program)
 
   // Each missing pair gets a route, and no other pair does.
   claim before write_missing(_, pair, _, _) {
@@ -34,13 +72,8 @@ pub fn missing(program: Program, audit: Audit, edit search: Search, add: fn([u8]
     }
   }
 
-  claim if succeeds {
-    notes(program, audit.coverage.pairs, old search.is_reachable) returned _
-  }
-
-  pairs = audit.coverage.pairs
   var text = ""
-  for bit, pair in pairs.all {
+  for bit, pair in audit.coverage.pairs.all {
     if audit.standing(bit) is not :missing { continue }
     if search.source != pair.assignment { search.from(pair.assignment) }
 
@@ -48,14 +81,14 @@ pub fn missing(program: Program, audit: Audit, edit search: Search, add: fn([u8]
     write_missing(program, pair, search.route_to(pair.read), edit text)
     add(text)
   }
+}
 
-  for bit, pair in pairs.all {
-    if audit.standing(bit) is :excused(first) {
-      add(excused_line(program, pair, audit.excuses[first].reason))
-    }
+fn each_draft(program: Program, audit: Audit, add: fn([u8]) fails io.Error) {
+  index = LineIndex.new(program)
+  for bit, pair in audit.coverage.pairs.all {
+    if audit.standing(bit) is not :missing { continue }
+    add("# missing {describe(program, pair)}\n{excuses.draft(excuses.subject_of(index, pair))}\n")
   }
-
-  notes(program, pairs, search.is_reachable, add)
 }
 
 fn excused_line(program: Program, pair: Pair, reason: Str) -> Text {

@@ -13,7 +13,13 @@ fn all_routes(source: Str) -> Text {
   var finder = Search.new(assembled, graph), output = List<u8>()
   table = Pairs.new(assembled, edit finder)
   seen = Coverage.new(table, assembled.reads.size)
-  missing(assembled, Audit.new(assembled, seen, []), edit finder, bytes => output.extend(bytes))
+  missing(
+    assembled,
+    Audit.new(assembled, seen, []),
+    as_drafts: false,
+    edit finder,
+    bytes => output.extend(bytes),
+  )
   output.utf8_lossy()
 }
 
