@@ -1,6 +1,7 @@
 // These tests run the real main on a simulated machine.
 import random
 import server/scenarios { CommandResult, run_command, start_command, write_file }
+import ./plain_excuses
 import ./plain_machine
 import ./plain_pairs { LinePair }
 import ./sketch
@@ -789,5 +790,92 @@ test "a draft keeps its line's tabs, and can be pasted whatever the source's lin
 
     pasted = run_cover(source, "", drafts.replace(`""`, `"why"`))
     expect pasted.exit_code == 0 and pasted.stdout.ends_with("0 of 2 pairs covered, 2 excused\n")
+  })
+}
+
+// Returns the routes or the drafts that `cover` printed, without their blank lines.
+fn blocks_in(output: Str) -> List<Text> {
+  rest = output.lines().filter(line => not line.starts_with("failed ")).join("\n")
+  var blocks = rest.split_text("\n\n").map(block => Text(block))
+  _ = blocks.pop()
+  blocks
+}
+
+test "cover agrees with the model on random excuses" (seed: u64) with scenarios {
+  var rng = random.new(seed)
+  statements = plain_excuses.repetitive_program(edit rng)
+  source = sketch.source(statements)
+  trial = plain_machine.random_trial(statements, 150, edit rng)
+  with_tool(() => {
+    // With no tests, every pair has a route.
+    untested = run_cover(source, "", "", "").stdout
+    (all, routes) = (missing_pairs_in(untested), blocks_in(untested))
+    expect all.sorted() == plain_pairs.all(statements)
+
+    drafts = all.map(pair => plain_excuses.draft(statements, pair))
+    offered = plain_excuses.random_excuses(drafts, edit rng)
+    var routed = List<Text>(), drafted = List<Text>(), remarks = List<Text>()
+    var needed = Set<Int>()
+    for at, pair in all {
+      if trial.seen.has(pair) { continue }
+      for i, excuse in offered {
+        if excuse.names(drafts[at]) { needed.add(i) }
+      }
+
+      name = "{pair.0}: line {pair.1} -> line {pair.2}"
+      if offered.find_where(excuse => excuse.names(drafts[at])) is some(first) {
+        remarks.push("excused {name}: #{first}")
+      } else {
+        routed.push(routes[at])
+        drafted.push("# missing {name}\n{drafts[at].source("").trim_end()}")
+      }
+    }
+
+    excused_count = remarks.size
+    var file = ""
+    for i, excuse in offered {
+      file += excuse.source("#{i}").replace(" = ", "=\t")
+      if not drafts.any(pair => excuse.names(pair)) {
+        remarks.push("stale excuse at e:{3 * i + 1}: it names no pair")
+      } else if not needed.has(i) {
+        remarks.push("needless excuse at e:{3 * i + 1}: tests cover it")
+      }
+    }
+
+    var code = if remarks.size > excused_count { 4 } else { 0 }
+    if routed.size > 0 { code = 1 }
+    if trial.problem is not none { code = 3 }
+    covered = "{trial.seen.size} of {all.size.with_noun("pair", "pairs")} covered"
+    for (option, blocks) in [("", routed), ("--draft", drafted)] {
+      printed = run_cover(source, trial.source, file, "--max-steps 150 --excuses e {option}")
+      expect blocks_in(printed.stdout) == blocks
+      found =
+        printed.stdout.lines().filter(line => line.cut(' ').0 is "excused" | "stale" | "needless")
+      expect found.join("\n") == remarks.join("\n")
+      expect printed.stdout.ends_with(" passed, {covered}, {excused_count} excused\n")
+      expect printed.exit_code == code
+    }
+  })
+}
+
+test "a pasted draft excuses its own pair and no other, even after lines move" (seed: u64)
+    with scenarios {
+  var rng = random.new(seed)
+  source = sketch.source(plain_excuses.repetitive_program(edit rng))
+  moved = "# moved\n" + source.replace("\n", "  # a comment\n\n").replace(" = ", "=")
+  with_tool(() => {
+    drafts = blocks_in(run_cover(source, "", "", "--draft").stdout)
+    all = missing_pairs_in(run_cover(moved, "", "", "").stdout)
+    var pasted = List<Text>(), expected = ""
+    for at, (name, from, to) in all {
+      pasted.push(drafts[at].replace(`""`, "\"{at}\""))
+      expected += "excused {name}: line {from} -> line {to}: {at}\n"
+    }
+
+    // If a draft named another's pair, it would give the reason in one of these orders.
+    for ordered in [pasted, pasted.reversed()] {
+      printed = run_cover(moved, "", ordered.join("\n"))
+      expect printed.exit_code == 0 and printed.stdout.starts_with(expected)
+    }
   })
 }

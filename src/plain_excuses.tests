@@ -1,0 +1,70 @@
+// A slow model of excuses, from the ticket's words. It has no index, and compares statements where
+// the real code compares their text.
+import random { Rng }
+import ./plain_pairs { LinePair }
+import ./sketch { Statement, line_of }
+
+// The ends are written as they are in a draft, which has just one way to write each.
+pub data PlainExcuse { variable: Text, from: Text, to: Text }
+
+pub fn PlainExcuse.source(self, reason: Str) -> Text {
+  "excuse {@variable} \"{reason}\"\n  from {@from}\n  to {@to}\n"
+}
+
+// The pair is given by its draft.
+pub fn PlainExcuse.names(self, pair: PlainExcuse) -> Bool {
+  @variable == pair.variable and @from == pair.from and (@to == "any" or @to == pair.to)
+}
+
+pub fn draft(statements: [Statement], pair: LinePair) -> PlainExcuse {
+  (variable, from, to) = pair
+  PlainExcuse { variable, from: end_at(statements, from), to: end_at(statements, to) }
+}
+
+fn end_at(statements: [Statement], line: Int) -> Text {
+  positions = List.filled_by(statements.size, at => at)
+  own = positions.find_where(at => line_of(at) == line) else panic("a pair's ends are statements")
+  header = header_of(statements, own) else return "global"
+  alike = positions.filter(
+    at => header_of(statements, at) == header and statements[at] == statements[own]
+  )
+  numbers = if alike.size > 1 { " {alike.count(at => at <= own)} of {alike.size}" } else { "" }
+  "r{header}{numbers}: {sketch.source(statements).lines()[line - 1]}"
+}
+
+fn header_of(statements: [Statement], at: Int) -> Int? {
+  statements[..=at].find_last_where(statement => statement is :header(_, _))
+}
+
+// Returns a random program in which alike lines are common.
+pub fn repetitive_program(edit rng: Rng) -> List<Statement> {
+  var statements = sketch.generate(edit rng)
+  for _ in 0..statements.size {
+    (from, to) = (rng.below(statements.size), rng.below(statements.size))
+    if header_of(statements, from) != header_of(statements, to) { continue }
+    if [from, to].any(at => statements[at] is :global(_, _) | :header(_, _) | :end) { continue }
+
+    // The assembler refuses a local that's never assigned.
+    if not sketch.locals.any(name => statements[to].assigns(name)) {
+      statements[to] = statements[from]
+    }
+  }
+
+  statements
+}
+
+// Returns some of the drafts, which may be widened or have parts of others.
+pub fn random_excuses(drafts: [PlainExcuse], edit rng: Rng) -> List<PlainExcuse> {
+  List.filled_by(rng.below(4 * drafts.size + 1), _ => {
+    own = drafts[rng.below(drafts.size)]
+    other = drafts[rng.below(drafts.size)]
+    match rng.below(8) {
+      0 => PlainExcuse { ..own, variable: other.variable }
+      1 => PlainExcuse { ..own, from: other.from }
+      2 => PlainExcuse { ..own, to: other.to }
+      3 => PlainExcuse { ..own, from: own.from.replace(" of ", " of 1") }
+      4..=5 => PlainExcuse { ..own, to: "any" }
+      else => own
+    }
+  })
+}
