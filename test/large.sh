@@ -88,3 +88,29 @@ END
 # A test that really needs more than the usual stack can have it.
 printf 'test "large"\nwide(310000)\n' > tests
 check 0 '1 of 1 test passed, 3 of 3 pairs covered' cover wide tests --max-stack 32000000
+
+# One routine of 100,000 alike lines. Each pair is drafted, then excused, and then tested.
+awk 'BEGIN {
+  print "entry f(x)"
+  for (i = 0; i < 100000; i++) print "x = x + 1"
+  print "end"
+}' > alike
+"$PROGRAM" cover alike none --draft | sed -e '/^unread /,$d' -e 's/""/"why"/' > excuses
+check 0 '0 of 0 tests passed, 0 of 100,000 pairs covered, 100,000 excused' \
+  cover alike none --excuses excuses
+printf 'test "all"\nf(1)\n' > tests
+check 4 '1 of 1 test passed, 100,000 of 100,000 pairs covered, 0 excused' \
+  cover alike tests --excuses excuses
+
+# One assignment with 100,000 reads, and 100,000 excuses that each name them all.
+awk 'BEGIN {
+  print "entry f(x)"
+  for (i = 0; i < 100000; i++) print "y = x + " i
+  print "end"
+}' > fan
+awk 'BEGIN {
+  for (i = 0; i < 100000; i++) print "excuse x \"why\"\nfrom f: entry f(x)\nto any"
+}' > excuses
+check 1 '0 of 0 tests passed, 0 of 100,000 pairs covered' cover fan none --draft
+check 0 '0 of 0 tests passed, 0 of 100,000 pairs covered, 100,000 excused' \
+  cover fan none --excuses excuses
