@@ -1,6 +1,7 @@
 // Reads a file of excuses, and drafts new ones. README.md describes the format.
 import ./line_names { LineIndex, LineName }
 import ./pairs { Pair }
+import ./program { Program }
 import ./syntax { Line, SyntaxError }
 
 pub type From = global | line(LineName)
@@ -8,6 +9,16 @@ pub type To = any_read | line(LineName)
 
 // The part of an excuse that says which pairs it's about.
 pub data Subject { variable: Text, from: From, to: To }
+
+pub spec fn Subject.names(self, program: Program, pair: Pair) -> Bool {
+  program.assignments.get(pair.assignment) is some(assignment)
+    and program.reads.get(pair.read) is some(read)
+    and program.variables.get(assignment.variable) is some(variable)
+    and variable.name == @variable
+    and (@from is :global) == (assignment.address < program.global_count)
+    and if @from is :line(name) { name.is_at(program, assignment.address) }
+    and if @to is :line(name) { name.is_at(program, read.address) }
+}
 
 pub data Excuse { first_line: Int, reason: Text, subject: Subject }
 
@@ -74,7 +85,24 @@ fn parse_line_name(edit line: Line, routine: Str) -> LineName {
   LineName { routine, text, place, count }
 }
 
+// It names this pair, and none that has another variable's name or other lines. That no two
+// `global` lines have the same name is only tested.
+pub spec fn Subject.names_only(self, program: Program, pair: Pair) -> Bool {
+  @names(program, pair) and every other: Pair {
+    if @names(program, other) {
+      (own, its) = (program.assignments[pair.assignment], program.assignments[other.assignment])
+      program.variables[own.variable].name == program.variables[its.variable].name
+        and (max(own.address, its.address) < program.global_count
+          or program.origins[own.address].line == program.origins[its.address].line)
+        and program.origins[program.reads[pair.read].address].line
+          == program.origins[program.reads[other.read].address].line
+    }
+  }
+}
+
 pub fn subject_of(index: LineIndex, pair: Pair) -> Subject {
+  claim result.names_only(index.program, pair)
+
   program = index.program
   site = program.assignments[pair.assignment]
   Subject {

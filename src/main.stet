@@ -138,6 +138,23 @@ fn cover(program_file: cli.File, test_files: [cli.File], options: CoverOptions) 
   claim if succeeds { run_tests returned _ and report.missing returned _ }
   claim if succeeds { (result == exit_test_failed) == machine.run failed _ }
 
+  // The excuses are judged once the tests have run, and the exit code comes from that.
+  claim before Audit.new(_, _, offered) {
+    run_tests returned _
+      and if options.excuses is some(named) {
+        any read_excuses(file) returned found { identical(file, named) and found == offered }
+      } else {
+        offered.is_empty()
+      }
+  }
+
+  claim if succeeds {
+    result == exit_test_failed
+      or any Audit.new(assembled, seen, offered) returned _ {
+        is_right_code(result, assembled, seen, offered)
+      }
+  }
+
   assembled = read_program(program_file)
   suites = test_files.map(file => read_tests(file, assembled))
   offered = if options.excuses is some(file) { read_excuses(file) } else { List<Excuse>() }
@@ -152,16 +169,39 @@ fn cover(program_file: cli.File, test_files: [cli.File], options: CoverOptions) 
     report.missing(assembled, audited, options.draft, edit finder, add)
     if options.excuses is some(file) { report.unneeded(file.text(), audited, add) }
     test_count = suites.sum(file => file.tests.size)
-    add(
-      report.totals(test_count, failed_count, audited, shows_excused: options.excuses is not none)
-    )
+    shows_excused = options.excuses is not none
+    add(report.totals(test_count, failed_count, audited, shows_excused))
     code = exit_code(failed_count, audited)
   })
 
   code
 }
 
+// This is for a run in which no test failed.
+spec fn is_right_code(code: Int, assembled: Program, seen: Coverage, offered: [Excuse]) -> Bool {
+  has_gap = any bit, pair in seen.pairs.all {
+    not seen.is_covered(bit)
+      and every excuse in offered { not excuse.subject.names(assembled, pair) }
+  }
+
+  needs_all = every excuse in offered {
+    any bit, pair in seen.pairs.all {
+      excuse.subject.names(assembled, pair) and not seen.is_covered(bit)
+    }
+  }
+
+  code == if has_gap { 1 } else if needs_all { 0 } else { 4 }
+}
+
 fn exit_code(failed_count: Int, audited: Audit) -> u8 {
+  claim every assembled: Program {
+    if failed_count <= 0
+        and audited.has_true_standings(assembled)
+        and audited.has_true_verdicts(assembled) {
+      is_right_code(result, assembled, audited.coverage, audited.excuses)
+    }
+  }
+
   if failed_count > 0 { return exit_test_failed }
   if audited.has_missing_pair() { return exit_pairs_missing }
   if audited.verdicts.any(verdict => verdict is not :needed) { return exit_excuse_unneeded }

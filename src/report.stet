@@ -20,6 +20,10 @@ pub fn list(program: Program, pairs: Pairs, is_reachable: [Bool], add: fn([u8]) 
   add("{pairs.all.size.with_noun("pair", "pairs")}\n")
 }
 
+spec fn is_missing(audit: Audit, pair: Pair) -> Bool {
+  any bit, listed in audit.coverage.pairs.all { listed == pair and audit.standing(bit) is :missing }
+}
+
 pub fn missing(
   program: Program,
   audit: Audit,
@@ -28,12 +32,26 @@ pub fn missing(
   add: fn([u8]) fails io.Error,
 ) {
   proved require identical(search.program, program) and audit.coverage.pairs.has_true_rows(program)
+  proved require every pair in audit.coverage.pairs.all { pair.has_one_variable(program) }
+
+  // Each missing pair gets a route or a draft, each excused one gets its line, and no other does.
+  claim before write_missing(_, pair, _, _) { not as_drafts and is_missing(audit, pair) }
+  claim before draft(_, pair) { as_drafts and is_missing(audit, pair) }
+  claim before excused_line(_, pair, reason) {
+    any bit, listed in audit.coverage.pairs.all {
+      listed == pair
+        and audit.standing(bit) is :excused(first)
+        and audit.excuses.get(first)?.reason == reason
+    }
+  }
 
   claim if succeeds {
-    if as_drafts {
-      each_draft(program, audit) returned _
-    } else {
-      each_route(program, audit) returned _
+    every bit, listed in audit.coverage.pairs.all {
+      match audit.standing(bit) {
+        :covered => true
+        :excused(_) => excused_line(pair: listed) called
+        :missing => write_missing(pair: listed) called or draft(pair: listed) called
+      }
     }
   }
 
@@ -59,19 +77,6 @@ pub fn missing(
 fn each_route(program: Program, audit: Audit, edit search: Search, add: fn([u8]) fails io.Error) {
   proved require identical(search.program, program)
 
-  // Each missing pair gets a route, and no other pair does.
-  claim before write_missing(_, pair, _, _) {
-    any bit, listed in audit.coverage.pairs.all {
-      listed == pair and audit.standing(bit) is :missing
-    }
-  }
-
-  claim if succeeds {
-    every bit, listed in audit.coverage.pairs.all {
-      if audit.standing(bit) is :missing { write_missing(pair: listed) called }
-    }
-  }
-
   var text = ""
   for bit, pair in audit.coverage.pairs.all {
     if audit.standing(bit) is not :missing { continue }
@@ -84,14 +89,23 @@ fn each_route(program: Program, audit: Audit, edit search: Search, add: fn([u8])
 }
 
 fn each_draft(program: Program, audit: Audit, add: fn([u8]) fails io.Error) {
+  proved require every pair in audit.coverage.pairs.all { pair.has_one_variable(program) }
+
   index = LineIndex.new(program)
   for bit, pair in audit.coverage.pairs.all {
-    if audit.standing(bit) is not :missing { continue }
-    add("# missing {describe(program, pair)}\n{excuses.draft(excuses.subject_of(index, pair))}\n")
+    if audit.standing(bit) is :missing { add(draft(index, pair)) }
   }
 }
 
+fn draft(index: LineIndex, pair: Pair) -> Text {
+  proved require pair.has_one_variable(index.program)
+
+  "# missing {describe(index.program, pair)}\n{excuses.draft(excuses.subject_of(index, pair))}\n"
+}
+
 fn excused_line(program: Program, pair: Pair, reason: Str) -> Text {
+  proved require pair.has_one_variable(program)
+
   printf.replace_control_chars("excused {describe(program, pair)}: {reason}") + "\n"
 }
 
