@@ -39,6 +39,7 @@ None.
   standard output as they happen. If a test failed and pairs are missing too, the exit code is 3.
 - No test runs unless all the files are valid. Only the first mistake is reported: the program is read
   first, then the tests, and then the excuses.
+- `cover` reads one file of excuses. If `--excuses` is given twice, the last one counts.
 - A reason is blank if it has nothing but whitespace, of any kind. It may hold a `#`, but not a `"`.
 - Blank lines and comments may stand between an excuse's three lines. An excuse that the file's end cuts
   short is reported at its first line, and any other mistake at its own.

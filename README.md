@@ -26,9 +26,52 @@ So the test to add is a member with no coupon, `checkout(2000, 1, 0) == 1800`.
 statements, which stops an endless loop. Endless recursion is stopped by `--max-stack N`, the most calls
 and locals that a test may have at once. That's 30 million unless you set it, which takes about 720 MB.
 
-It exits with 0 if every test passed and every pair is covered, 1 if a pair is missing, 2 for a bad file
-or option or for output that can't be written, and 3 if a test failed. If its reader closes the pipe, as
-`head` does, it exits with 141.
+It exits with 3 if a test failed, else 1 if a pair is missing, else 4 if an excuse is stale or needless,
+and else 0. It exits with 2 for a bad file or option or for output that can't be written. If its reader
+closes the pipe, as `head` does, it exits with 141.
+
+## Excusing pairs
+Some pairs can never be covered. Excuse those, with reasons, and `cover` can gate a build. First,
+`--draft` prints each missing pair as an excuse, in place of its route:
+
+    $ tmp/defuse cover examples/fees.routines examples/fees.cases --draft
+    # missing fee: line 2 -> line 8
+    excuse fee ""
+      from pay: fee = 0
+      to pay: fee = fee - 400
+
+    1 of 1 test passed, 7 of 8 pairs covered
+
+That exits with 1. Paste the drafts that no test should cover into a file, say `fees.excuses`, and give
+each a reason, since a blank one is refused:
+
+    excuse fee "express can't be both 0 and not 0"
+      from pay: fee = 0
+      to pay: fee = fee - 400
+
+With that file, `cover` exits with 0:
+
+    $ tmp/defuse cover examples/fees.routines examples/fees.cases --excuses fees.excuses
+    excused fee: line 2 -> line 8: express can't be both 0 and not 0
+    1 of 1 test passed, 7 of 8 pairs covered, 1 excused
+
+Later, pass both options to draft only the new gaps. An excuse has no line numbers, so it survives moved
+lines. Comments, spacing and quotes are as in a file of tests.
+
+| An end | What it names |
+|-|-|
+| `from pay: fee = 0`, `to pay: return fee` | The routine's only line that's like this one. Lines are alike if they're the same without comments, spaces and tabs. |
+| `from pay 2 of 3: fee = 0`, and likewise `to` | The second of the alike lines, reachable or not, while there are exactly three. |
+| `from pay: entry pay(express, member)` | The header, which assigns the parameters. |
+| `from global` | The variable's `global` line. |
+| `to any` | Every pair of the assignment. `to any: return x` is a line of a routine called `any`. |
+
+If several excuses name a pair, the first gives the reason. An excuse that names no pair is stale, and one
+whose pairs are all covered is needless. Both are reported just before the totals, and keep `cover` from
+exiting with 0 until you mend or remove them:
+
+    stale excuse at fees.excuses:7: it names no pair
+    needless excuse at fees.excuses:11: tests cover it
 
 ## Assignments that have no pair
 A value that goes nowhere has no pair to miss. So both commands name each assignment that a test can get
@@ -112,8 +155,18 @@ to the test, and never after they've gone into a routine. Each `to pass` goes fr
 to a return, and none depends on itself.
 
 **`cover` runs every test that it reads from each file,** on a new machine, whichever of them fail. It
-works out a route for each pair that isn't covered, and for no other. That's for a run which doesn't end
-by reporting a bad file or lost output.
+works out a route, or with `--draft` a draft, for each missing pair and for no other, and an `excused` line
+for each excused pair and for no other. That's for a run which doesn't end by reporting a bad file or lost
+output.
+
+**Each pair is just one of covered, excused and missing.** Excuses are judged after the tests have run, and
+don't change which pairs are covered. Any other pair is excused if an excuse names it, with the reason of the
+first that does, and is missing if none does. An excuse is stale exactly when it names no pair, and needless
+exactly when it names some and all are covered. Once the report is written, the exit code is 3, 1, 4 or 0
+by the rule above.
+
+**What a draft says names its own pair,** and none with another variable's name or other lines. Writing
+that out as text and reading it back is only tested.
 
 **A test passes only if each of its calls returned what it expected.** It makes the calls that were read
 for it, in order and with their arguments. It only fails if one of them is stopped, or returns another number
@@ -140,8 +193,12 @@ each missing pair again when it's asked for the route. The tool stops if either 
 - That a call which a route passes with no `to pass` can return, and that a test can get to the caller
   in which a route resumes.
 - That the two notes about lines that are left out name no assignment that has a pair or is unread.
+- That a file of excuses is read rightly, and that a malformed one is refused.
+- What the proofs about excuses take from the assembler: that each line of a routine, apart from labels,
+  becomes statements in the order of the source, and that no two `global` lines have one name.
 - The output: turning a route's steps into its printed lines, printing them, the pairs and the `unread`
-  lines, the text of the two notes, the failures, the totals and the exit codes.
+  lines, the text of the two notes, the failures, the drafts, the `excused`, `stale` and `needless` lines,
+  the totals, and the exit codes 2 and 141.
 
 ## Speed
 On one core, the machine ran about 300 million statements a second while recording pairs, or 30 million
@@ -151,3 +208,6 @@ with 200 globals 2.4 s, and of 650,000 lines with 1,000 globals 42 s.
 Each assignment has its own search: a local's as far as its last read, and a global's wherever its value
 can go, even if nothing reads it there. So the time can grow with the square of the program's size, even
 where there are few pairs. With a global for each entry, 10,000 entries took 0.5 s, and 40,000 took 19 s.
+
+Drafting 100,000 excuses for one routine of 100,000 lines took 0.1 s, and matching them 0.2 s. That's on top
+of the search for pairs, which took 15 s when such a routine had 50,000 locals alive at once.

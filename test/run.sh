@@ -27,6 +27,17 @@ expect_exit 1 "$PROGRAM" cover "$examples/checkout.routines" "$examples/checkout
 expect_text out 'missing discount: line 6 -> line 20'
 expect_text out '12 of 13 pairs covered'
 
+# README.md's way from a draft to exit 0.
+cover_fees() { "$PROGRAM" cover "$examples/fees.routines" "$examples/fees.cases" "$@"; }
+expect_exit 1 cover_fees --draft
+head -n 4 out > drafted
+expect_exit 2 cover_fees --excuses drafted
+expect_text err 'drafted:2: an excuse needs a reason'
+sed "s/\"\"/\"express can't be both 0 and not 0\"/" drafted > fees.excuses
+expect_exit 0 cover_fees --excuses fees.excuses
+expect_text out "excused fee: line 2 -> line 8: express can't be both 0 and not 0"
+expect_text out '1 of 1 test passed, 7 of 8 pairs covered, 1 excused'
+
 # Every pair is covered here, so only the note shows that two lines never run.
 printf 'entry f(x)\nreturn x\nx = 1\nreturn x\nend\n' > dead
 printf 'test "a"\nf(1) == 1\n' > passing
