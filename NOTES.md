@@ -19,6 +19,8 @@ None.
 9. Each pair is just one of covered, excused and missing, and excuses never change which are covered.
 10. A pair is excused only if an excuse names it.
 11. Every draft, once given a reason, names its own pair and no other.
+12. A setting gives its global that number, and changes no other variable.
+13. No setting outlasts its test.
 
 ## Other rules that a user would notice
 - A line that names a variable twice has one read of it. A line reads from left to right, and then
@@ -35,6 +37,9 @@ None.
   nor the exit code.
 - Pairs are listed by variable (the globals, then each routine's locals as they first appear), then
   by the assignment's line, then by the read's.
+- A read of a value that a test set covers no pair, even if the global already held that number. That
+  follows from rule 1, since the value came from none of the program's assignments.
+- In a file of tests, a line that starts with a name and `=` is judged as a setting, so `x == 5` is a bad one.
 - A test stops at its first failure, and the other tests still run. Failures are printed on
   standard output as they happen. If a test failed and pairs are missing too, the exit code is 3.
 - No test runs unless all the files are valid. Only the first mistake is reported: the program is read
