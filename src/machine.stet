@@ -103,7 +103,8 @@ fn Machine.new(program: Program, limits: Limits) -> Machine {
 spec fn has_only_first_values(program: Program, memory: Memory) -> Bool {
   every global, held in memory.cells {
     if held is some(cell) {
-      program.assignments.get(cell.writer) is some(site)
+      cell.writer is some(writer)
+        and program.assignments.get(writer) is some(site)
         and site.variable == global
         and site.address < program.global_count
         and program.code.get(site.address) is some(:move(_, :number(value)))
@@ -236,11 +237,13 @@ spec fn value_of(operand: Operand, memory: Memory) -> Int? {
   }
 }
 
-// If the operand reads a value, then the pair of that read and the value's writer is covered.
+// If the operand reads a value that has a writer, then the pair of those two is covered.
 spec fn is_recorded(operand: Operand, memory: Memory, coverage: Coverage) -> Bool {
-  if operand is :variable(variable, read_id) and memory.held(variable) is some(cell) {
+  if operand is :variable(variable, read_id)
+      and memory.held(variable) is some(cell)
+      and cell.writer is some(writer) {
     any bit, pair in coverage.pairs.all {
-      coverage.is_covered(bit) and pair.read == read_id and pair.assignment == cell.writer
+      coverage.is_covered(bit) and pair.read == read_id and pair.assignment == writer
     }
   }
 }
@@ -310,18 +313,21 @@ inline fn read(operand: Operand, memory: Memory, edit coverage: Coverage) -> Int
     }
   }
 
-  // And that pair always is covered afterward.
+  // And that pair always is covered afterward, unless a test set the value, which makes no pair.
   claim if succeeds and operand is :variable(variable, read_id) {
-    memory.get(variable) is some(cell) and any bit, pair in coverage.pairs.all {
-      coverage.is_covered(bit) and pair.read == read_id and pair.assignment == cell.writer
-    }
+    memory.get(variable) is some(cell)
+      and if cell.writer is some(writer) {
+        any bit, pair in coverage.pairs.all {
+          coverage.is_covered(bit) and pair.read == read_id and pair.assignment == writer
+        }
+      }
   }
 
   match operand {
     :number(number) => number
     :variable(variable, read_id) => {
       cell = memory.get(variable) else fail :unassigned(variable)
-      coverage.record(cell.writer, read_id)
+      if cell.writer is some(writer) { coverage.record(writer, read_id) }
       cell.value
     }
   }

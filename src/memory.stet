@@ -2,7 +2,8 @@
 // globals, then the locals of each call that's waiting, and on top those of the running call.
 import ./program { Address, AssignmentId, Routine, Target, VariableId }
 
-pub data Cell { value: Int, writer: AssignmentId }
+// A value that a test set has no writer, since it came from none of the program's assignments.
+pub data Cell { value: Int, writer: AssignmentId? }
 
 // A call's locals are the cells from `start` on, the first of which holds `first_local`.
 pub data Frame { start: Size, first_local: VariableId }
@@ -126,6 +127,13 @@ pub inline fn Memory.set(edit self, target: Target, value: Int) {
   claim every at in @global_count..min(@frame.start, @cells.size) { @cells[at] == (old @cells)[at] }
 
   @cells[@position(target.variable)] = Cell { value, writer: target.assignment }
+}
+
+// Gives a global a value from outside the program.
+pub fn Memory.set_from_test(edit self, global: VariableId, value: Int) {
+  require global < @global_count
+
+  @cells[global] = Cell { value, writer: none }
 }
 
 // Starts a call, whose parameters hold the arguments, and whose other locals are unassigned.

@@ -24,3 +24,15 @@ test "two calls of one routine share a global, but not a local or its writer" {
   expect memory.get(parameter) == Cell { value: 100, writer: 10 }
   expect memory.get(local) == Cell { value: 101, writer: 11 }
 }
+
+test "a value that a test sets has no writer, until the program assigns the global again" {
+  var memory = Memory.new(2)
+  for variable in [u32(0), u32(1)] { memory.set(Target { variable, assignment: variable }, 7) }
+
+  memory.set_from_test(1, 8)
+  expect memory.get(0) == Cell { value: 7, writer: 0 }
+  expect memory.get(1) == Cell { value: 8, writer: none }
+
+  memory.set(Target { variable: 1, assignment: 5 }, 9)
+  expect memory.get(1) == Cell { value: 9, writer: 5 }
+}
