@@ -12,7 +12,6 @@ data Reference { address: Address, name: Text }
 
 type Assembler {
   program: Program = Program {},
-  globals: Map<Text, VariableId> = Map(),
   calls: List<Reference> = [],
 
   // These describe the routine that's being read.
@@ -28,7 +27,7 @@ type Assembler {
   } else {
     layout.is_right(@program) and @labels.is_empty() and @jumps.is_empty()
   }
-  claim every name, id in @globals {
+  claim every name, id in @program.global_ids {
     @program.variables.get(id) is some(known) and known.name == name
   }
   claim every name, id in @locals {
@@ -121,11 +120,11 @@ fn Assembler.global(edit self, edit line: Line) {
 
   if not @program.routines.is_empty() { fail line.error("globals come before the first routine") }
   name = line.name()
-  if @globals.has(name) { fail line.error("there's already a variable called {name}") }
+  if @program.global_ids.has(name) { fail line.error("there's already a variable called {name}") }
   line.skip("=")
   value = line.integer()
 
-  @globals[name] = @new_variable(name)
+  @program.global_ids[name] = @new_variable(name)
   @program.global_count += 1
   @emit(line, :move(@target(name), :number(value)))
 }
@@ -155,7 +154,7 @@ fn Assembler.begin_routine(edit self, edit line: Line, is_entry: Bool) {
     invariant @program.assignments.size == routine.first_assignment + done
     invariant numbering.has_own_parameters(@program, routine, done)
 
-    if @globals.has(parameter) or @locals.has(parameter) {
+    if @program.global_ids.has(parameter) or @locals.has(parameter) {
       fail line.error("there's already a variable called {parameter}")
     }
 
@@ -333,7 +332,7 @@ fn Assembler.target(edit self, name: Str) -> Target {
 
 // Any name that isn't a global's is a local's.
 fn Assembler.variable(edit self, name: Str) -> VariableId {
-  if (@locals.get(name) else @globals.get(name)) is some(known) { return known }
+  if (@locals.get(name) else @program.global_ids.get(name)) is some(known) { return known }
   local = @new_variable(name)
   @locals[name] = local
   local

@@ -4,7 +4,7 @@ import ./memory { Memory }
 import ./numbering
 import ./pairs { Pair }
 import ./program { Address, Comparison, Operand, Operator, Program, Routine, RoutineId, VariableId }
-import ./suite { Test }
+import ./suite { Action, Test }
 
 pub type Fault = unassigned(VariableId) | overflow | division_by_zero | too_many_steps | stack_full
 
@@ -32,7 +32,8 @@ type Machine {
 pub fn run(program: Program, test: Test, limits: Limits, edit coverage: Coverage) fails Failure {
   proved require numbering.is_right(program)
 
-  // The memory only changes in `new`, `begin` and `step`, whose claims say how.
+  // Apart from settings, the memory only changes in `new`, `begin` and `step`, whose claims say
+  // how.
   claim never uses Memory.new except [Machine.new]
   claim never uses Memory.set except [Machine.new, Machine.step]
   claim never uses Memory.enter except [Machine.begin, Machine.step]
@@ -41,42 +42,55 @@ pub fn run(program: Program, test: Test, limits: Limits, edit coverage: Coverage
   claim Machine.new.calls.size == 1
   claim coverage.keeps(old coverage)
 
-  // It makes the test's calls in order, and only goes on from one that returned what it expected.
+  // It makes the test's calls and settings in order, and only goes on from a call that returned
+  // what it expected.
   claim before Machine.call(_, _, entry, arguments, _) {
-    test.calls.get(Machine.call.calls.size) is some(listed)
+    test.actions.get(actions_done()) is some(:call(listed))
       and listed.entry == entry
       and listed.arguments == arguments
-      and latest_call_passed(test)
+      and latest_action_passed(test)
+  }
+
+  claim before Memory.set_from_test(_, global, value) {
+    test.actions.get(actions_done()) == Action.set(global, value) and latest_action_passed(test)
   }
 
   // So a test only passes if each of its calls did.
   claim if succeeds {
-    Machine.call.calls.size == test.calls.size and latest_call_passed(test)
+    actions_done() == test.actions.size and latest_action_passed(test)
   }
 
-  // A call that returns only fails its test if another number was expected of it.
-  claim if fails { Machine.call failed _ or not latest_call_passed(test) }
+  // A setting never fails its test, and a call that returns only does if another number was
+  // expected of it.
+  claim if fails { Machine.call failed _ or not latest_action_passed(test) }
 
   var machine = Machine.new(program, limits)
-  for done, call in test.calls {
-    invariant Machine.call.calls.size == done and latest_call_passed(test)
+  for done, action in test.actions {
+    invariant actions_done() == done and latest_action_passed(test)
 
-    actual = machine.call(program, call.entry, call.arguments, edit coverage) catch fault {
-      fail Failure { line: call.line, problem: :stopped(fault, machine.address) }
-    }
+    match action {
+      :set(global, value) => machine.memory.set_from_test(global, value)
+      :call(call) => {
+        actual = machine.call(program, call.entry, call.arguments, edit coverage) catch fault {
+          fail Failure { line: call.line, problem: :stopped(fault, machine.address) }
+        }
 
-    if call.expected is some(expected) and actual != expected {
-      fail Failure { line: call.line, problem: :wrong_result(actual, expected) }
+        if call.expected is some(expected) and actual != expected {
+          fail Failure { line: call.line, problem: :wrong_result(actual, expected) }
+        }
+      }
     }
   }
 }
 
-// The latest call, if there's been one, returned what the test expected of it.
-spec fn latest_call_passed(test: Test) -> Bool {
-  Machine.call.calls.size == 0
-    or (last Machine.call returned actual
-      and test.calls.get(Machine.call.calls.size - 1) is some(listed)
-      and if listed.expected is some(expected) { actual == expected })
+spec fn actions_done() -> Int { Machine.call.calls.size + Memory.set_from_test.calls.size }
+
+// If the latest action was a call, it returned what the test expected of it.
+spec fn latest_action_passed(test: Test) -> Bool {
+  if test.actions.get(actions_done() - 1) is some(:call(listed)) {
+    last Machine.call returned actual
+      and if listed.expected is some(expected) { actual == expected }
+  }
 }
 
 fn Machine.new(program: Program, limits: Limits) -> Machine {

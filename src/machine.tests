@@ -70,6 +70,23 @@ test "a global lasts from one call to the next, but not into the next test" {
   expect summary(source, "set(); test \"next\"; get() == 7") == "g 1>6"
 }
 
+test "a read of a value that a test set covers no pair, even if the number is the same" {
+  source = "global g = 7; entry set(); g = 1; end; entry get(); return g; end"
+  value = each(1, 7, 9)
+  expect summary(source, "g = {value}; get() == {value}; get() == {value}") == ""
+  expect summary(source, "set(); g = {value}; get() == {value}") == ""
+
+  // The program's own values still count, before the setting and after it.
+  expect summary(source, "get() == 7; g = {value}; get() == {value}") == "g 1>6"
+  expect summary(source, "g = {value}; set(); get() == 1") == "g 3>6"
+  expect summary(source, "g = {value}; test \"next\"; get() == 7") == "g 1>6"
+}
+
+test "a setting costs no pair of another global, or of a value that's computed from it" {
+  source = "global g = 1; global h = 2; entry f(); g = g + h; return g; end"
+  expect summary(source, "g = 5; f() == 7") == "g 4>5, h 2>4"
+}
+
 test "a test stops at its first wrong result" {
   expect summary("entry f(a); return a; end; entry g(b); return b; end", "f(3) == 4; g(1)")
     == "a 1>2, returned 3"

@@ -109,6 +109,7 @@ pub data Program {
   assignments: List<Site> = [],
   reads: List<Site> = [],
   global_count: u32 = 0,
+  global_ids: Map<Text, VariableId> = Map(),
 }
 
 pub spec fn Program.is_well_formed(self) -> Bool {

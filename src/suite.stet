@@ -1,9 +1,10 @@
 // Reads a file of tests. README.md describes the format.
-import ./program { Program, RoutineId }
+import ./program { Program, RoutineId, VariableId }
 import ./syntax { Line, SyntaxError }
 
 pub data Call { line: Int, entry: RoutineId, arguments: List<Int>, expected: Int? }
-pub data Test { name: Text, calls: List<Call> }
+pub type Action = call(Call) | set(global: VariableId, value: Int)
+pub data Test { name: Text, actions: List<Action> }
 
 pub fn parse(source: Str, program: Program) -> List<Test> {
   var tests = List<Test>()
@@ -11,9 +12,13 @@ pub fn parse(source: Str, program: Program) -> List<Test> {
     name = line.name()
     if line.eat("(") {
       if tests.is_empty() { fail line.error("expected 'test' before the first call") }
-      tests[tests.size - 1].calls.push(parse_call(edit line, name, program))
+      tests[tests.size - 1].actions.push(:call(parse_call(edit line, name, program)))
+    } else if line.eat("=") {
+      if tests.is_empty() { fail line.error("expected 'test' before the first setting") }
+      global = program.global_ids.get(name) else fail line.error("there's no global called {name}")
+      tests[tests.size - 1].actions.push(:set(global, line.integer()))
     } else if name == "test" {
-      tests.push(Test { name: line.quoted(), calls: [] })
+      tests.push(Test { name: line.quoted(), actions: [] })
     } else {
       fail line.error("expected 'test' or a call")
     }
