@@ -4,7 +4,7 @@ import random { Rng }
 import ./plain_pairs { LinePair }
 import ./sketch { Statement, Value, line_of }
 
-data Tagged { value: Int, line: Int }
+data Tagged { value: Int, line: Int? }  // A value that a test set came from no line.
 data Stop { problem: Text }
 
 type PlainMachine {
@@ -20,6 +20,8 @@ pub data Trial { source: Text, problem: Text?, seen: Set<LinePair> }
 // Makes up a test that expects the model's results. If a call goes wrong, it's the last line.
 pub fn random_trial(statements: [Statement], max_steps: Int, edit rng: Rng) -> Trial {
   var model = PlainMachine.new(statements, max_steps), source = "test \"\"\n"
+  has_settings = rng.chance(0.5)
+  if has_settings { source += model.random_settings(edit rng) }
   for _ in 0..rng.between(1, 8) {
     header = rng.below(statements.size)
     at = statements[..=header].find_last_where(each => each is :header(true, _)) else continue
@@ -31,6 +33,7 @@ pub fn random_trial(statements: [Statement], max_steps: Int, edit rng: Rng) -> T
     }
 
     source += " == {expected}\n"
+    if has_settings { source += model.random_settings(edit rng) }
   }
 
   Trial { source, problem: none, seen: model.seen }
@@ -43,6 +46,19 @@ fn PlainMachine.new(statements: [Statement], max_steps: Int) -> PlainMachine {
   }
 
   PlainMachine { statements, globals, steps_left: max_steps, seen: Set() }
+}
+
+// Makes up to two settings, and returns their lines.
+fn PlainMachine.random_settings(edit self, edit rng: Rng) -> Text {
+  var source = ""
+  for _ in 0..rng.below(3) {
+    name = sketch.globals[rng.below(sketch.globals.size)]
+    value = rng.between(-1, 3)
+    @globals[name] = Tagged { value, line: none }
+    source += "{name} = {value}\n"
+  }
+
+  source
 }
 
 fn PlainMachine.call(edit self, header: Int, arguments: [Int]) -> Int fails Stop {
@@ -92,7 +108,7 @@ fn PlainMachine.read(edit self, locals: Map<Text, Tagged>, source: Value, line: 
     :name(name) => {
       held = (@globals.get(name) else locals.get(name))
         else fail Stop { problem: "{name} at {line}" }
-      @seen.add((name, held.line, line))
+      if held.line is some(from) { @seen.add((name, from, line)) }
       held.value
     }
   }
