@@ -133,6 +133,14 @@ pub inline fn Memory.set(edit self, target: Target, value: Int) {
 pub fn Memory.set_from_test(edit self, global: VariableId, value: Int) {
   require global < @global_count
 
+  // With no writer, no assignment can get the credit for a read of this value.
+  claim @held(global) == Cell { value, writer: none }
+
+  // No other variable changes, in any call.
+  claim @global_count == old @global_count
+  claim @frame == old @frame and @callers == old @callers and @cells.size == old @cells.size
+  claim every at in 0..@cells.size { at == global or @cells[at] == (old @cells)[at] }
+
   @cells[global] = Cell { value, writer: none }
 }
 
