@@ -115,14 +115,14 @@ check 1 '0 of 0 tests passed, 0 of 100,000 pairs covered' cover fan none --draft
 check 0 '0 of 0 tests passed, 0 of 100,000 pairs covered, 100,000 excused' \
   cover fan none --excuses excuses
 
-# 100,000 globals, and a test that sets each of them ten times.
+# 10,000 globals, and a test that sets each of them 100 times.
 awk 'BEGIN {
-  for (i = 0; i < 100000; i++) print "global g" i " = 0"
-  print "entry f()\nsum = g0 + g99999\nreturn sum\nend"
+  for (i = 0; i < 10000; i++) print "global g" i " = 0"
+  print "entry f()\nsum = g0 + g9999\nreturn sum\nend"
 }' > globals
 awk 'BEGIN {
   print "test \"settings\""
-  for (i = 0; i < 1000000; i++) print "g" (i % 100000) " = " i
-  print "f() == 1899999"
+  for (i = 0; i < 1000000; i++) print "g" (i % 10000) " = " i
+  print "f() == 1989999"
 }' > tests
 check 1 '1 of 1 test passed, 1 of 3 pairs covered' cover globals tests
