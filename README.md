@@ -24,7 +24,7 @@ So the test to add is a member with no coupon, `checkout(2000, 1, 0) == 1800`.
 
 `cover` takes one or more files of tests. With `--max-steps N` it fails a test that runs more than N
 statements, which stops an endless loop. Endless recursion is stopped by `--max-stack N`, the most calls
-and locals that a test may have at once. That's 30 million unless you set it, which takes about 720 MB.
+and locals that a test may have at once. That's 30 million unless you set it, which takes about 490 MB.
 
 It exits with 3 if a test failed, else 1 if a pair is missing, else 4 if an excuse is stale or needless,
 and else 0. It exits with 2 for a bad file or option or for output that can't be written. If its reader
@@ -123,14 +123,25 @@ starts with the globals' first values.
     test "a member with no coupon saves a tenth"
       checkout(2000, 1, 0) == 1800
 
+To reach a state directly, a test may also set any global to a number, before, between or after its calls:
+
+    test "the thousandth sale is half price"
+      sales = 999
+      pay(2000) == 1000
+
+The global keeps that value until the program assigns it, the test sets it again or the test ends. A setting
+isn't a statement for `--max-steps`. Its value comes from none of the program's assignments, so **a read of
+it covers no pair**. What the program assigns after that counts as usual.
+
 ## What's proved
 These hold for every program and test, unless the tool stops with a panic.
 
 **A pair is covered only when its read gets its assignment's value, and always is then.** No pair starts
 out covered, none is ever uncovered, and only a running statement can cover one. A statement covers the
 pair of each read that it makes and that variable's last writer, even if it then fails, and no other.
-An assignment stores its value with itself as the writer, and changes no other variable. A call's
-arguments become its parameters, written by the routine's first line.
+A value that a test set has no writer, so its reads cover nothing. An assignment stores its value with itself
+as the writer, and changes no other variable. A call's arguments become its parameters, written by the
+routine's first line.
 
 **A statement fails exactly when it has to:** if it reads an unassigned variable, its arithmetic fails, or
 it's a call that doesn't fit on the stack. Otherwise it goes on to the statement that the code says. No
@@ -144,6 +155,10 @@ gives that variable and those two lines.
 **Calls keep their locals apart.** A call starts with only its parameters assigned. No statement reads
 or changes a local of a call that's waiting, and a return gives the caller its own back. A new machine
 holds nothing but globals' first values.
+
+**A setting gives its global that number, and changes no other variable.** The settings that were read for a
+test are made in order with its calls, and none fails the test. None outlasts it, since each test gets a new
+machine.
 
 **A route never passes another assignment to its variable.** Nor does any of its `to pass` parts. On a
 global's route, each call that's passed has a `to pass`, unless nothing in its routine or in those that
@@ -188,6 +203,7 @@ each missing pair again when it's asked for the route. The tool stops if either 
 - The machine's arithmetic and comparisons, `--max-steps`, and that `--max-stack` sets the machine's limit.
 - That a file's tests and their expected numbers are read rightly, and that each call runs its entry to
   the end and gives back that entry's result.
+- That a setting's line is read as the right global and number, and that a bad one is refused.
 - That the listed pairs are exactly the possible ones, and which lines are left out because no test can
   get there.
 - That a call which a route passes with no `to pass` can return, and that a test can get to the caller
@@ -211,3 +227,5 @@ where there are few pairs. With a global for each entry, 10,000 entries took 0.5
 
 Drafting 100,000 excuses for one routine of 100,000 lines took 0.1 s, and matching them 0.2 s. That's on top
 of the search for pairs, which took 15 s when such a routine had 50,000 locals alive at once.
+
+Reading and making 20 million settings took 3 s. The search for pairs took 20 s with 100,000 globals.

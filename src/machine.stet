@@ -13,7 +13,7 @@ pub type Problem = wrong_result(actual: Int, expected: Int) | stopped(Fault, at:
 // `line` is the call's line in the file of tests.
 pub data Failure { line: Int, problem: Problem }
 
-// A stack of this many places takes about 720 MB.
+// A stack of this many places takes about 490 MB.
 pub const default_max_stack = 30_000_000
 
 // These apply to each test.
