@@ -201,9 +201,8 @@ inline fn Machine.step(edit self, program: Program, edit coverage: Coverage) fai
     :jump(to) => next = to
     :call(routine, operands) => {
       @arguments.clear()
-      for done, operand in operands {
+      for operand in operands {
         invariant covers_only_reads_at(program, @address, @memory, old coverage, coverage)
-        invariant @arguments.size == done
 
         @arguments.push(read(operand, @memory, edit coverage))
       }
