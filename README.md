@@ -134,27 +134,30 @@ isn't a statement for `--max-steps`. Its value comes from none of the program's 
 it covers no pair**. What the program assigns after that counts as usual.
 
 ## What's proved
-These hold for every program and test, unless the tool stops with a panic.
+These hold for every program and test, unless the tool stops with a panic. They're about what the tool
+works out. Reading the command line and the files, and printing the answers, are mostly just tested: see
+[Where the proofs stop](#where-the-proofs-stop).
 
 **A pair is covered only when its read gets its assignment's value, and always is then.** No pair starts
-out covered, none is ever uncovered, and only a running statement can cover one. A statement covers the
-pair of each read that it makes and that variable's last writer, even if it then fails, and no other.
-A value that a test set has no writer, so its reads cover nothing. An assignment stores its value with itself
-as the writer, and changes no other variable. A call's arguments become its parameters, written by the
-routine's first line.
+out covered, none is ever uncovered, and only a running statement can cover one. Each variable remembers
+the assignment that last wrote it. A read covers its pair with that assignment and no other, even if its
+statement then fails. No assignment wrote a value that a test set, so reading it covers nothing. An assignment
+changes only its own variable. When one routine calls another, the arguments become the parameters, and
+count as assigned by the routine's first line.
 
 **A statement fails exactly when it has to:** if it reads an unassigned variable, its arithmetic fails, or
 it's a call that doesn't fit on the stack. Otherwise it goes on to the statement that the code says. No
-statement grows the stack past the machine's limit.
+statement grows the stack past its limit. That the stack's size counts every call and local is only tested.
 
-**A pair is named by its own variable and lines.** Each assignment's and read's number stands for the
-statement that makes it and the variable that it uses, and each statement has the number and text of
-the line that it was read from. Both ends of a listed pair are of one variable, and the pair's name
-gives that variable and those two lines.
+**A pair is named by its own variable and lines.** In `discount: line 6 -> line 20`, the statement that
+was read from line 6 assigns `discount`, and the one from line 20 reads that same variable. The text that's
+kept for each statement is its own line's.
 
 **Calls keep their locals apart.** A call starts with only its parameters assigned. No statement reads
-or changes a local of a call that's waiting, and a return gives the caller its own back. A new machine
-holds nothing but globals' first values.
+or changes a local of a call that's waiting, and a return gives the caller its own back.
+
+**A test inherits no values from another.** Each gets a new machine, which holds nothing but globals' first
+values. That it holds all of them is only tested.
 
 **A setting gives its global that number, and changes no other variable.** The settings that were read for a
 test are made in order with its calls, and none fails the test. None outlasts it, since each test gets a new
@@ -165,44 +168,47 @@ global's route, each call that's passed has a `to pass`, unless nothing in its r
 it calls, at any depth, assigns the variable.
 
 **A route's steps are ones that the code allows.** They lead without a gap from the pair's assignment to
-its read. A local's stay in one call. A global's return only to a call of that routine, or from an entry
-to the test, and never after they've gone into a routine. Each `to pass` goes from its routine's start
+its read, though their conditions may not all be able to hold. A local's route stays in one call. A global's
+may return from a routine to a call of it, or from an entry to the test. Once it has entered a routine it
+never returns, so it can't come back to the wrong caller. Each `to pass` goes from its routine's start
 to a return, and none depends on itself.
 
-**`cover` runs every test that it reads from each file,** on a new machine, whichever of them fail. It
-works out a route, or with `--draft` a draft, for each missing pair and for no other, and an `excused` line
-for each excused pair and for no other. That's for a run which doesn't end by reporting a bad file or lost
-output.
+**`cover` runs every test that it reads from each file,** on a new machine, whichever of them fail. Each
+missing pair gets a route or a draft, each excused pair gets an `excused` line, and no other pair gets any of
+those. A bad file or lost output ends the run early.
 
 **Each pair is just one of covered, excused and missing.** Excuses are judged after the tests have run, and
 don't change which pairs are covered. Any other pair is excused if an excuse names it, with the reason of the
 first that does, and is missing if none does. An excuse is stale exactly when it names no pair, and needless
-exactly when it names some and all are covered. Once the report is written, the exit code is 3, 1, 4 or 0
-by the rule above.
+exactly when it names some and all are covered.
 
-**What a draft says names its own pair,** and none with another variable's name or other lines. Writing
-that out as text and reading it back is only tested.
+**`cover` picks the right outcome:** a failed test if there was one, and otherwise 1, 4 or 0 by the rule for
+exit codes above. That a failed test's code is 3, and that the command exits with the code that was picked,
+are only tested.
 
-**A test passes only if each of its calls returned what it expected.** It makes the calls that were read
-for it, in order and with their arguments. It only fails if one of them is stopped, or returns another number
-than the one that was expected.
+**A draft names its own pair,** and no pair that differs in its variable's name or its lines. Writing the
+draft as text and reading it back are only tested.
+
+**A test passes only if each of its calls returned what it expected.** It asks the machine for its calls
+in order, and only fails if one is stopped or returns an unexpected number. That the machine then gives the
+entry those arguments, runs it to the end and hands back its result is only tested.
 
 **No assignment is left out of a report.** Apart from `global` lines, each one has a pair, or gets an
-`unread` line with its own variable and line, or has its line passed to one of the two other notes. The
-unread ones are exactly those, apart from `global` lines, that have no pair and that were found to be in a
-test's reach. Each is found once, by variable and then as in the source. One that was found to be out of
-reach has no pair.
+`unread` line with its own variable and line, or goes into one of the two notes on lines that are left out.
+It's unread exactly when it has no pair and the tool finds that a test can get to it. The unread ones are
+found once each, in order of variable and then of line. If the tool finds that no test can get to an
+assignment, it has no pair.
 
 ### Where the proofs stop
 **Checked on every run:** each pair that a test exercises is one that was listed, and the search finds
 each missing pair again when it's asked for the route. The tool stops if either check fails.
 
 **Only tested,** by examples and against plain models on random programs:
+- The command line: that the files and options which you give, such as `--draft`, are the ones that are used.
 - Reading the source: that a line's words become the right statement, and that a name means the right
   variable, label or routine.
 - The machine's arithmetic and comparisons, `--max-steps`, and that `--max-stack` sets the machine's limit.
-- That a file's tests and their expected numbers are read rightly, and that each call runs its entry to
-  the end and gives back that entry's result.
+- That a file's tests and their expected numbers are read rightly.
 - That a setting's line is read as the right global and number, and that a bad one is refused.
 - That the listed pairs are exactly the possible ones, and which lines are left out because no test can
   get there.
@@ -210,8 +216,8 @@ each missing pair again when it's asked for the route. The tool stops if either 
   in which a route resumes.
 - That the two notes about lines that are left out name no assignment that has a pair or is unread.
 - That a file of excuses is read rightly, and that a malformed one is refused.
-- What the proofs about excuses take from the assembler: that each line of a routine, apart from labels,
-  becomes statements in the order of the source, and that no two `global` lines have one name.
+- Two facts that excuses rely on: that each line of a routine, apart from labels, is kept in the order of
+  the source, and that no two `global` lines have one name.
 - The output: turning a route's steps into its printed lines, printing them, the pairs and the `unread`
   lines, the text of the two notes, the failures, the drafts, the `excused`, `stale` and `needless` lines,
   the totals, and the exit codes 2 and 141.
