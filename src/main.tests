@@ -709,6 +709,74 @@ test "each copy of an excuse is judged by itself, after the notes" with scenario
   })
 }
 
+const two_fee_tests = "test \"fees\"\n  pay(0, 1) == 0\n  pay(1, 1) == 500\n"
+const all_fee_tests = two_fee_tests + "  pay(1, 0) == 900\n"
+
+const never_both = """
+  excuse fee "express is never both"
+    from pay: fee = 0
+    to pay: fee = fee - 400
+  """
+
+test "files of excuses add up, and the first that's given has the reason" with scenarios {
+  later = """
+    excuse fee "said again"
+      from pay: fee = 0
+      to pay: fee = fee - 400
+    excuse fee "tested by hand"
+      from pay: fee = 900
+      to pay: return fee
+    """
+  expected = """
+    excused fee: line 2 -> line 8: express is never both
+    excused fee: line 4 -> line 10: tested by hand
+    1 of 1 test passed, 6 of 8 pairs covered, 2 excused
+
+    """
+  with_tool(() => {
+    write_file("z", never_both)
+    write_file("a", later)
+    expect run_cover(fees, two_fee_tests, "", "--excuses z --excuses a")
+      == CommandResult { stdout: expected }
+  })
+}
+
+test "an unneeded excuse is named by its own file, as often as that's given" with scenarios {
+  expected = """
+    excused fee: line 2 -> line 8: express is never both
+    stale excuse at old:3: it names no pair
+    needless excuse at new:1: tests cover it
+    stale excuse at old:3: it names no pair
+    1 of 1 test passed, 7 of 8 pairs covered, 1 excused
+
+    """
+  with_tool(() => {
+    write_file("p", fees)
+    write_file("t", all_fee_tests)
+    write_file("old", "# from last year\n\nexcuse tax \"gone\"\n  from global\n  to any\n")
+    write_file("empty", "")
+    write_file("new", "excuse fee \"by hand\"\n  from pay: fee = 900\n  to any\n{never_both}")
+    expect run_command("cover --excuses old p t --excuses empty --excuses new --excuses old")
+      == CommandResult { exit_code: 4, stdout: expected }
+  })
+}
+
+test "a file of excuses that's missing is refused, though a good one follows" with scenarios {
+  with_tool(() => {
+    expect run_cover(fees, all_fee_tests, never_both, "--excuses mislaid --excuses e")
+      == refusal("mislaid: no such file or folder")
+  })
+}
+
+test "an excuse can't run on into the next file" with scenarios {
+  with_tool(() => {
+    write_file("top", "excuse fee \"express is never both\"\n  from pay: fee = 0\n")
+    write_file("rest", "  to pay: fee = fee - 400\n")
+    expect run_cover(fees, all_fee_tests, "", "--excuses top --excuses rest")
+      == refusal("top:1: the file ends before this excuse does")
+  })
+}
+
 test "drafts take the place of routes" with scenarios {
   tests = "test \"one\"\n  f(1, 1) == 8\n"
   expected = """
