@@ -1,7 +1,7 @@
 // These tests run the real main on a simulated machine.
 import random
 import server/scenarios { CommandResult, run_command, start_command, write_file }
-import ./plain_excuses
+import ./plain_excuses { PlainExcuse }
 import ./plain_machine
 import ./plain_pairs { LinePair }
 import ./sketch
@@ -869,7 +869,7 @@ fn blocks_in(output: Str) -> List<Text> {
   blocks
 }
 
-test "cover agrees with the model on random excuses" (seed: u64) with scenarios {
+test "cover agrees with the model on random excuses in several files" (seed: u64) with scenarios {
   var rng = random.new(seed)
   statements = plain_excuses.repetitive_program(edit rng)
   source = sketch.source(statements)
@@ -881,7 +881,21 @@ test "cover agrees with the model on random excuses" (seed: u64) with scenarios 
     expect all.sorted() == plain_pairs.all(statements)
 
     drafts = all.map(pair => plain_excuses.draft(statements, pair))
-    offered = plain_excuses.random_excuses(drafts, edit rng)
+    given = plain_excuses.random_files(plain_excuses.random_excuses(drafts, edit rng), edit rng)
+    var offered = List<PlainExcuse>(), places = List<Text>(), options = "--max-steps 150"
+    for file in given {
+      var text = ""
+      for excuse in file.excuses {
+        place = "{file.name}:{text.count("\n") + 1}"
+        text += excuse.source("#{place}").replace(" = ", "=\t")
+        offered.push(excuse)
+        places.push(place)
+      }
+
+      write_file(file.name, text)
+      options += " --excuses {file.name}"
+    }
+
     var routed = List<Text>(), drafted = List<Text>(), remarks = List<Text>()
     var needed = Set<Int>()
     for at, pair in all {
@@ -892,7 +906,7 @@ test "cover agrees with the model on random excuses" (seed: u64) with scenarios 
 
       name = "{pair.0}: line {pair.1} -> line {pair.2}"
       if offered.find_where(excuse => excuse.names(drafts[at])) is some(first) {
-        remarks.push("excused {name}: #{first}")
+        remarks.push("excused {name}: #{places[first]}")
       } else {
         routed.push(routes[at])
         drafted.push("# missing {name}\n{drafts[at].source("").trim_end()}")
@@ -900,13 +914,11 @@ test "cover agrees with the model on random excuses" (seed: u64) with scenarios 
     }
 
     excused_count = remarks.size
-    var file = ""
     for i, excuse in offered {
-      file += excuse.source("#{i}").replace(" = ", "=\t")
       if not drafts.any(pair => excuse.names(pair)) {
-        remarks.push("stale excuse at e:{3 * i + 1}: it names no pair")
+        remarks.push("stale excuse at {places[i]}: it names no pair")
       } else if not needed.has(i) {
-        remarks.push("needless excuse at e:{3 * i + 1}: tests cover it")
+        remarks.push("needless excuse at {places[i]}: tests cover it")
       }
     }
 
@@ -915,7 +927,7 @@ test "cover agrees with the model on random excuses" (seed: u64) with scenarios 
     if trial.problem is not none { code = 3 }
     covered = "{trial.seen.size} of {all.size.with_noun("pair", "pairs")} covered"
     for (option, blocks) in [("", routed), ("--draft", drafted)] {
-      printed = run_cover(source, trial.source, file, "--max-steps 150 --excuses e {option}")
+      printed = run_cover(source, trial.source, "", "{options} {option}")
       expect blocks_in(printed.stdout) == blocks
       found =
         printed.stdout.lines().filter(line => line.cut(' ').0 is "excused" | "stale" | "needless")
@@ -923,6 +935,36 @@ test "cover agrees with the model on random excuses" (seed: u64) with scenarios 
       expect printed.stdout.ends_with(" passed, {covered}, {excused_count} excused\n")
       expect printed.exit_code == code
     }
+  })
+}
+
+table Offer | problem: Str {
+  good      | ""
+  empty     | ""
+  absent    | ": no such file or folder"
+  not_text  | ": it isn't UTF-8 text"
+  malformed | ":1: expected 'excuse'"
+  cut_short | ":1: the file ends before this excuse does"
+}
+
+test "the first bad file of excuses stops the run, wherever it's given" with scenarios {
+  given = [each(Offer.all), each(Offer.all), each(Offer.all)]
+  options = given.map(offer => "--excuses {offer.name}").join(" ")
+  with_tool(() => {
+    write_file("good", never_both)
+    write_file("empty", "")
+    write_file("not_text", [u8(0xff)])
+    write_file("malformed", "to any\n")
+    write_file("cut_short", "excuse fee \"why\"\nfrom global\n")
+    printed = run_cover(fees, "test \"wrong\"\npay(0, 0) == 1\n", "", options)
+    if given.first_where(offer => not offer.problem.is_empty()) is some(bad) {
+      expect printed == refusal("{bad.name}{bad.problem}")
+    } else {
+      expect printed.exit_code == 3
+    }
+
+    // The tests' files are read before any of these.
+    expect run_command("cover {options} p mislaid") == refusal("mislaid: no such file or folder")
   })
 }
 

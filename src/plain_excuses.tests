@@ -68,3 +68,19 @@ pub fn random_excuses(drafts: [PlainExcuse], edit rng: Rng) -> List<PlainExcuse>
     }
   })
 }
+
+pub data PlainFile { name: Text, excuses: List<PlainExcuse> = [] }
+
+// Deals the excuses into files, and returns those in the order in which they're to be given. A file
+// may be empty, or given more than once.
+pub fn random_files(excuses: [PlainExcuse], edit rng: Rng) -> List<PlainFile> {
+  var files = List.filled_by(rng.between(1, 4), at => PlainFile { name: "e{at}" })
+  for excuse in excuses {
+    at = rng.below(files.size)
+    files[at].excuses.push(excuse)
+  }
+
+  while rng.chance(0.3) { files.push(files[rng.below(files.size)]) }
+  rng.shuffle(edit files)
+  files
+}
