@@ -21,6 +21,7 @@ None.
 11. Every draft, once given a reason, names its own pair and no other.
 12. A setting gives its global that number, and changes no other variable.
 13. No setting outlasts its test.
+14. Every excuse in every file that's given is judged.
 
 ## Other rules that a user would notice
 - A line that names a variable twice has one read of it. A line reads from left to right, and then
@@ -43,8 +44,7 @@ None.
 - A test stops at its first failure, and the other tests still run. Failures are printed on
   standard output as they happen. If a test failed and pairs are missing too, the exit code is 3.
 - No test runs unless all the files are valid. Only the first mistake is reported: the program is read
-  first, then the tests, and then the excuses.
-- `cover` reads one file of excuses. If `--excuses` is given twice, the last one counts.
+  first, then the tests, and then the excuses, each in the order given.
 - A reason is blank if it has nothing but whitespace, of any kind. It may hold a `#`, but not a `"`.
 - Blank lines and comments may stand between an excuse's three lines. An excuse that the file's end cuts
   short is reported at its first line, and any other mistake at its own.

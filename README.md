@@ -73,6 +73,9 @@ exiting with 0 until you mend or remove them:
     stale excuse at fees.excuses:7: it names no pair
     needless excuse at fees.excuses:11: tests cover it
 
+For more files, repeat the option, as in `--excuses old --excuses new`. Their excuses are judged and reported
+as one list, in that order, so a file that's given twice counts twice. An excuse can't run on into the next file.
+
 ## Assignments that have no pair
 A value that goes nowhere has no pair to miss. So both commands name each assignment that a test can get
 to and that nothing can read. If line 6 of the example is misspelled as `discont = 10`, `cover` prints:
@@ -182,6 +185,9 @@ don't change which pairs are covered. Any other pair is excused if an excuse nam
 first that does, and is missing if none does. An excuse is stale exactly when it names no pair, and needless
 exactly when it names some and all are covered.
 
+**Every excuse that's read from each file is judged.** The files are read in order, none is left out, and
+what's judged is all of their excuses, in that order.
+
 **`cover` picks the right outcome:** a failed test if there was one, and otherwise 1, 4 or 0 by the rule for
 exit codes above. That a failed test's code is 3, and that the command exits with the code that was picked,
 are only tested.
@@ -215,7 +221,7 @@ each missing pair again when it's asked for the route. The tool stops if either 
 - That a call which a route passes with no `to pass` can return, and that a test can get to the caller
   in which a route resumes.
 - That the two notes about lines that are left out name no assignment that has a pair or is unread.
-- That a file of excuses is read rightly, and that a malformed one is refused.
+- That a file of excuses is read rightly, that a malformed one is refused, and that no test runs then.
 - Two facts that excuses rely on: that each line of a routine, apart from labels, is kept in the order of
   the source, and that no two `global` lines have one name.
 - The output: turning a route's steps into its printed lines, printing them, the pairs and the `unread`

@@ -20,14 +20,15 @@ pub spec fn Subject.names(self, program: Program, pair: Pair) -> Bool {
     and if @to is :line(name) { name.is_at(program, read.address) }
 }
 
-pub data Excuse { first_line: Int, reason: Text, subject: Subject }
+pub data Excuse { file: Text, first_line: Int, reason: Text, subject: Subject }
 
 data Heading { line: Int, variable: Text, reason: Text }
 
 // The line that has to come next, with what's been read of its excuse.
 type Expected = heading | from(Heading) | to(Heading, From)
 
-pub fn parse(source: Str) -> List<Excuse> {
+// `file` is the name by which reports refer to this source.
+pub fn parse(source: Str, file: Str) -> List<Excuse> {
   var excuses = List<Excuse>(), expected = Expected.heading
   syntax.each_line(source, (edit line) => {
     expected = match expected {
@@ -35,7 +36,7 @@ pub fn parse(source: Str) -> List<Excuse> {
       :from(heading) => :to(heading, parse_from(edit line))
       :to(heading, from) => {
         subject = Subject { variable: heading.variable, from, to: parse_to(edit line) }
-        excuses.push(Excuse { first_line: heading.line, reason: heading.reason, subject })
+        excuses.push(Excuse { file, first_line: heading.line, reason: heading.reason, subject })
         :heading
       }
     }

@@ -7,11 +7,11 @@ test "comments, spacing, line ends and quotes are as in test files" {
     to: :line(LineName { routine: "g", text: "return x", place: 1, count: 1 }),
   }
 
-  expect parse(source) == [Excuse { first_line: 2, reason: " see #12 ", subject }]
-  expect parse(each("", "# none yet\n")).is_empty()
+  expect parse(source, "e") == [Excuse { file: "e", first_line: 2, reason: " see #12 ", subject }]
+  expect parse(each("", "# none yet\n"), "e").is_empty()
 }
 
-fn subjects(source: Str) -> List<Subject> { parse(source).map(excuse => excuse.subject) }
+fn subjects(source: Str) -> List<Subject> { parse(source, "e").map(excuse => excuse.subject) }
 
 test "from global and to any" {
   expect subjects("excuse g \"r\"\nfrom global # a\nto any # b: c")
@@ -28,7 +28,7 @@ test "the format's own words can be names" {
 
 // Semicolons separate the source's lines.
 fn problem(source: Str) -> Text {
-  _ = parse(source.replace(";", "\n")) catch e { return "{e.line}: {e.message}" }
+  _ = parse(source.replace(";", "\n"), "e") catch e { return "{e.line}: {e.message}" }
   "none"
 }
 

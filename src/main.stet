@@ -28,8 +28,8 @@ data CoverOptions {
   max_steps: Limit?,  // fail a test that runs more statements than this
   // fail a test that has more calls and locals at once than this
   max_stack: Limit = machine.default_max_stack,
-  excuses: cli.File?,  // don't count the pairs that this file names as missing
-  draft: Bool,         // print each missing pair as an excuse to paste, in place of its route
+  excuses: List<cli.File>,  // don't count the pairs that this file names as missing
+  draft: Bool,              // print each missing pair as an excuse to paste, in place of its route
 }
 
 CoverOptions is cli.Cli {
@@ -65,8 +65,27 @@ fn read_tests(file: cli.File, assembled: Program) -> TestFile {
 
 fn read_excuses(file: cli.File) -> List<Excuse> {
   source = io.read_text(file.path())
-  excuses.parse(source) catch error { fail BadFile { name: file.text(), error } }
+  excuses.parse(source, file.text()) catch error { fail BadFile { name: file.text(), error } }
 }
+
+fn read_all_excuses(files: [cli.File]) -> List<Excuse> {
+  // Each file is read in its turn, and the result is all that was found in them, in that order.
+  claim before read_excuses(file) { identical(file, files[read_excuses.calls.size]) }
+  claim if succeeds {
+    read_excuses.calls.size == files.size and result == excuses_read()
+  }
+
+  var all = List<Excuse>()
+  for done, file in files {
+    invariant read_excuses.calls.size == done and all == excuses_read()
+
+    all += read_excuses(file)
+  }
+
+  all
+}
+
+spec fn excuses_read() -> [Excuse] { read_excuses.calls.flat_map(call => call.result else []) }
 
 fn list(program_file: cli.File) -> u8 {
   claim if succeeds { report.list returned _ }
@@ -140,12 +159,9 @@ fn cover(program_file: cli.File, test_files: [cli.File], options: CoverOptions) 
 
   // The excuses are judged once the tests have run, and the exit code comes from that.
   claim before Audit.new(_, _, offered) {
-    run_tests returned _
-      and if options.excuses is some(named) {
-        any read_excuses(file) returned found { identical(file, named) and found == offered }
-      } else {
-        offered.is_empty()
-      }
+    run_tests returned _ and any read_all_excuses(files) returned found {
+      identical(files, options.excuses[..]) and found == offered
+    }
   }
 
   claim if succeeds {
@@ -157,7 +173,7 @@ fn cover(program_file: cli.File, test_files: [cli.File], options: CoverOptions) 
 
   assembled = read_program(program_file)
   suites = test_files.map(file => read_tests(file, assembled))
-  offered = if options.excuses is some(file) { read_excuses(file) } else { List<Excuse>() }
+  offered = read_all_excuses(options.excuses)
   graph = Flow.new(assembled)
   var finder = Search.new(assembled, graph)
   table = Pairs.new(assembled, edit finder)
@@ -167,9 +183,9 @@ fn cover(program_file: cli.File, test_files: [cli.File], options: CoverOptions) 
     failed_count = run_tests(assembled, suites, limits, edit seen, add)
     audited = Audit.new(assembled, seen, offered)
     report.missing(assembled, audited, options.draft, edit finder, add)
-    if options.excuses is some(file) { report.unneeded(file.text(), audited, add) }
+    report.unneeded(audited, add)
     test_count = suites.sum(file => file.tests.size)
-    shows_excused = options.excuses is not none
+    shows_excused = not options.excuses.is_empty()
     add(report.totals(test_count, failed_count, audited, shows_excused))
     code = exit_code(failed_count, audited)
   })

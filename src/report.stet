@@ -170,9 +170,9 @@ pub fn failure(program: Program, file: Str, test_name: Str, failure: Failure) ->
 }
 
 // Names each excuse that's stale or needless.
-pub fn unneeded(file: Str, audit: Audit, add: fn([u8]) fails io.Error) {
-  shown = printf.replace_control_chars(file)
+pub fn unneeded(audit: Audit, add: fn([u8]) fails io.Error) {
   for at, excuse in audit.excuses {
+    shown = printf.replace_control_chars(excuse.file)
     match audit.verdicts[at] {
       :stale => add("stale excuse at {shown}:{excuse.first_line}: it names no pair\n")
       :needless => add("needless excuse at {shown}:{excuse.first_line}: tests cover it\n")
