@@ -451,6 +451,32 @@ test "a carriage return after a comment doesn't hide the call that follows it" w
   })
 }
 
+fn hidden_break(place: Str, code: Str) -> CommandResult {
+  refusal("{place}: a line has to end with LF or CR LF, not {code}")
+}
+
+test "nor does a rarer line break hide a check, a statement or an excuse" with scenarios {
+  source = "entry f(a)\n  return a\nend\n"
+  with_tool(() => {
+    expect run_cover(source, "test \"two checks\"\n  f(1) == 1 # c\u{2028}  f(1) == 2\n", "", "")
+      == hidden_break("t:2", "U+2028")
+    expect run_cover(source, "", "# gone\u{85}excuse x \"why\"\u{85}from global\u{85}to any\n")
+      == hidden_break("e:1", "U+0085")
+
+    write_file("p", "entry f(a)\n  # then double it\u{c}  a = a * 2\n  return a\nend\n")
+    expect run_command("list p") == hidden_break("p:2", "U+000C")
+  })
+}
+
+test "a rare line break at the start or the end of a line isn't inside it" with scenarios {
+  source = "\u{c}\nentry f(a)\n  return a\nend\n"
+  tests = "test \"ends of lines\" # a\u{2028}\n  f(1) == 1 # b\u{85}\n"
+  with_tool(() => {
+    expect run_cover(source, tests, "# none yet\u{2029}\n# nor here\u{b}\n")
+      == CommandResult { stdout: "1 of 1 test passed, 1 of 1 pair covered, 0 excused\n" }
+  })
+}
+
 test "a reader that goes away ends the tool with 141" with scenarios {
   with_tool(() => {
     process = start_command("list checkout")
