@@ -22,6 +22,7 @@ None.
 12. A setting gives its global that number, and changes no other variable.
 13. No setting outlasts its test.
 14. Every excuse in every file that's given is judged.
+15. No comment hides a line behind a CR, a vertical tab, a form feed, U+0085, U+2028 or U+2029.
 
 ## Other rules that a user would notice
 - A line that names a variable twice has one read of it. A line reads from left to right, and then
@@ -55,7 +56,13 @@ None.
   earlier excuse names that pair too.
 - A program is refused if it has no entry, if a routine reads a local that it never assigns, or if a
   parameter has a global's name.
-- Lines end with LF or CR LF. A file is refused if it has a CR in the middle of a line.
+- Lines end with LF or CR LF. A file is refused if one of rule 15's characters is between a line's first and
+  last characters that aren't whitespace, even in a comment or quotes. The message names a CR if there is
+  one, and otherwise gives the first one's code, such as `U+000C`.
+- For that rule, whitespace is a space, a tab or one of those six characters, and not a no-break space. But
+  beside a CR, a vertical tab, U+0085, U+2028 and U+2029 aren't whitespace either.
+- A form feed or a CR at a line's start or end is skipped. The other four may end a comment, but never count
+  as spacing.
 - Names are ASCII letters, digits and `_`, and don't start with a digit. `global`, `routine`, `entry`,
   `end`, `if`, `goto` and `return` are reserved.
 - `/` rounds toward zero, and `%` has the sign of its left side.

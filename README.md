@@ -213,6 +213,7 @@ each missing pair again when it's asked for the route. The tool stops if either 
 - The command line: that the files and options which you give, such as `--draft`, are the ones that are used.
 - Reading the source: that a line's words become the right statement, and that a name means the right
   variable, label or routine.
+- That a CR, a form feed or another line break inside a line is refused, so that no comment hides a line.
 - The machine's arithmetic and comparisons, `--max-steps`, and that `--max-stack` sets the machine's limit.
 - That a file's tests and their expected numbers are read rightly.
 - That a setting's line is read as the right global and number, and that a bad one is refused.

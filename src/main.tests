@@ -873,14 +873,14 @@ test "a draft keeps its line's tabs, and can be pasted whatever the source's lin
     \u{feff}entry any(to)\r
     again:\r
       if 0 < 1 goto done\r
-      to\t=\u{c}any(to)  # a comment\r
+      to\t= any(to)  # a comment\u{c}\r
       goto again\r
     done:\r
     end
     """
   with_tool(() => {
     drafts = run_cover(source, "", "", "--draft").stdout.cut_text("0 of 0 tests").0
-    expect drafts.ends_with("  from any: to\t=\u{c}any(to)\n  to any: to\t=\u{c}any(to)\n\n")
+    expect drafts.ends_with("  from any: to\t= any(to)\n  to any: to\t= any(to)\n\n")
 
     pasted = run_cover(source, "", drafts.replace(`""`, `"why"`))
     expect pasted.exit_code == 0 and pasted.stdout.ends_with("0 of 2 pairs covered, 2 excused\n")

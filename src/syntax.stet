@@ -5,6 +5,7 @@ pub data SyntaxError { line: Int, message: Text }
 
 const digits = ascii_set("0123456789")
 const name_bytes = ascii_set_where(c => c is 'a'..='z' | 'A'..='Z' | '0'..='9' | '_')
+const plain_bytes = ascii_set_where(c => c is ' '..='~' | '\t')
 
 // One line of a file, which is consumed from left to right.
 pub type Line { pub readonly number: Int, scanner: scan.Scanner }
@@ -16,14 +17,38 @@ pub fn each_line(source: Str, handle: fn(edit Line) fails SyntaxError) {
     var line = Line { number: index + 1, scanner: scan.new(text, scan.Comments { line: "#" }) }
 
     // An editor may show this as two lines, and a comment on the first would hide the second.
-    if text.trim().has('\r') {
-      fail line.error("a line has to end with LF or CR LF, not CR alone")
+    if break_inside(text) is some(name) {
+      fail line.error("a line has to end with LF or CR LF, not {name}")
     }
 
     if line.is_finished() { continue }
     handle(edit line)
     line.finish()
   }
+}
+
+// Names a line break that has more than whitespace on both sides of it, if there is one.
+fn break_inside(text: Str) -> Text? {
+  // Most lines are ruled out without being decoded.
+  if text.bytes.skip(0, plain_bytes) == text.size { return none }
+  if text.trim().has('\r') { return "CR alone" }
+
+  var has_begun = false, first_break: Char? = none
+  for c in text.chars {
+    match c {
+      ' ' | '\t' | '\r' => {}
+      '\u{b}' | '\u{c}' | '\u{85}' | '\u{2028}' | '\u{2029}' => if has_begun
+          and first_break is none {
+        first_break = c
+      }
+      else => {
+        if first_break is some(found) { return "U+{Int(found).hex(4).upper_ascii()}" }
+        has_begun = true
+      }
+    }
+  }
+
+  none
 }
 
 // The source has a line with this number, counted from 1, and this is its text without its comment.
