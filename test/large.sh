@@ -126,3 +126,19 @@ awk 'BEGIN {
   print "f() == 1989999"
 }' > tests
 check 1 '1 of 1 test passed, 1 of 3 pairs covered' cover globals tests
+
+# A table of 20,000 returns, which loads 1,000 globals and has 5,000 callers. It takes a second or
+# two, or minutes if the work is returns times callers for each global.
+awk 'BEGIN {
+  for (i = 0; i < 1000; i++) print "global rate" i " = 0"
+  print "routine price(sku)\nload()"
+  for (i = 0; i < 20000; i++) print "if sku != " i " goto l" i "\nreturn " 100 + i "\nl" i ":"
+  print "end\nroutine load()"
+  for (i = 0; i < 1000; i++) print "rate" i " = 5"
+  print "end"
+  for (i = 0; i < 5000; i++) {
+    print "entry buy" i "(sku)\nx = price(sku)\nx = x * rate" i % 1000 "\nreturn x\nend"
+  }
+}' > shop
+timeout 30 "$PROGRAM" list shop > out || { echo "list shop failed, or took over 30 s"; exit 1; }
+[ "$(tail -n 1 out)" = '40,000 pairs' ]
