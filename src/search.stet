@@ -84,6 +84,10 @@ pub fn Search.from(edit self, assignment: AssignmentId) {
     @program.reads.get(read)?.variable == @program.assignments[assignment].variable
   }
 
+  // Its work is in proportion to the code. It gets to an instruction at most twice, inside a call
+  // and outside one, and tries two ways on from it. A call adds a way back, and an entry two ways.
+  tested claim Trail.visit.calls.size <= 5 * @program.code.size
+
   @source = none
   @trail.found.clear()
   site = @program.assignments[assignment]
