@@ -219,6 +219,7 @@ each missing pair again when it's asked for the route. The tool stops if either 
 - That a setting's line is read as the right global and number, and that a bad one is refused.
 - That the listed pairs are exactly the possible ones, and which lines are left out because no test can
   get there.
+- That a search's work is in proportion to the program's size.
 - That a call which a route passes with no `to pass` can return, and that a test can get to the caller
   in which a route resumes.
 - That the two notes about lines that are left out name no assignment that has a pair or is unread.
@@ -237,6 +238,10 @@ with 200 globals 2.4 s, and of 650,000 lines with 1,000 globals 42 s.
 Each assignment has its own search: a local's as far as its last read, and a global's wherever its value
 can go, even if nothing reads it there. So the time can grow with the square of the program's size, even
 where there are few pairs. With a global for each entry, 10,000 entries took 0.5 s, and 40,000 took 19 s.
+
+Many `return`s cost about as much as one. A table of 20,000 that loads 1,000 globals and has 5,000 callers took
+2 s to `list`. With no tests, `cover` took 22 s, most of it to print 9 GB of routes. Each route adds time in
+proportion to the statements on it, even those that aren't printed.
 
 Drafting 100,000 excuses for one routine of 100,000 lines took 0.1 s, and matching them 0.2 s. That's on top
 of the search for pairs, which took 15 s when such a routine had 50,000 locals alive at once.

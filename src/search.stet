@@ -35,6 +35,7 @@ data Step { address: Address, is_inside: Bool, previous: u32 }
 // The part of a Search that changes at each step.
 type Trail {
   marks: List<Mark>,
+  returned_in: List<u32>,  // For each routine, the last round in which the search returned from it.
   steps: List<Step> = [],
   found: List<ReadId> = [],
   is_global: Bool = false,
@@ -69,7 +70,11 @@ pub fn Search.new(program: Program, flow: Flow) -> Search {
 
   passages = Passages.new(program, flow)
   is_reachable = flow.reachable(program, passages.is_open)
-  trail = Trail { marks: List.filled(program.code.size, Mark {}) }
+  trail = Trail {
+    marks: List.filled(program.code.size, Mark {}),
+    returned_in: List.filled(program.routines.size, 0),
+  }
+
   Search { program, flow, passages, is_reachable, trail }
 }
 
@@ -215,6 +220,9 @@ inline fn Search.go_on(edit self, at: Size) {
   routines = @program.routines
   @flow.each_callee(address, routine => trail.visit(at, routines[routine].start, true))
   if not is_inside and @flow.exits[address] is :leave(routine) {
+    // All of a routine's returns lead to the same places, and the first has the shortest route.
+    if trail.returned_in[routine] == trail.round { return }
+    trail.returned_in[routine] = trail.round
     if routines[routine].is_entry { trail.visit(at, @program.test_address(), false) }
     for call in @flow.calls_of[routine] {
       if @is_reachable[call] { trail.visit(at, call + 1, false) }

@@ -11,6 +11,12 @@ check() {
   [ "$actual" = "$expected" ] || { echo "$*: expected '$expected', but got '$actual'"; exit 1; }
 }
 
+# Lists a program's pairs within 30 s, and checks their total.
+list_quickly() {
+  timeout 30 "$PROGRAM" list "$1" > out || { echo "list $1 failed, or took over 30 s"; exit 1; }
+  [ "$(tail -n 1 out)" = "$2" ] || { echo "list $1: expected '$2'"; exit 1; }
+}
+
 : > none
 
 # One routine of 600,000 lines, with 300,000 locals.
@@ -140,5 +146,14 @@ awk 'BEGIN {
     print "entry buy" i "(sku)\nx = price(sku)\nx = x * rate" i % 1000 "\nreturn x\nend"
   }
 }' > shop
-timeout 30 "$PROGRAM" list shop > out || { echo "list shop failed, or took over 30 s"; exit 1; }
-[ "$(tail -n 1 out)" = '40,000 pairs' ]
+list_quickly shop '40,000 pairs'
+
+# Likewise with 5,000 each of globals, returns and callers.
+awk -v n=5000 'BEGIN {
+  for (i = 0; i < n; i++) print "global g" i " = 0"
+  print "routine check(p)"
+  for (i = 0; i < n; i++) print "g" i " = p\nif g" i " != " i " goto l" i "\nreturn " i "\nl" i ":"
+  print "end"
+  for (i = 0; i < n; i++) print "entry e" i "(p)\ncheck(p)\nend"
+}' > checks
+list_quickly checks '15,000 pairs'
