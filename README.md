@@ -73,6 +73,11 @@ exiting with 0 until you mend or remove them:
     stale excuse at fees.excuses:7: it names no pair
     needless excuse at fees.excuses:11: tests cover it
 
+**Reread the reasons when the code changes.** An excuse can outlive its reason with no warning, because only
+its two ends are compared, and not the code between them. Delete line 7 of the example, the second
+`if express == 0 goto done`, and 400 can come off a fee of 0. Yet "express can't be both 0 and not 0" still
+excuses that pair, and `cover` can still exit with 0. Likewise, `to any` also excuses reads that are added later.
+
 For more files, repeat the option, as in `--excuses old --excuses new`. Their excuses are judged and reported
 as one list, in that order, so a file that's given twice counts twice. An excuse can't run on into the next file.
 

@@ -643,6 +643,24 @@ test "an excuse survives moved lines, and is stale once its line is gone" with s
   })
 }
 
+test "an excuse outlives its reason, and to any takes in later reads, as README.md warns"
+    with scenarios {
+  changed = fees.replace("  if express == 0 goto b\n", "")
+  tests = "test \"fees\"\n  pay(0, 0) == 0\n  pay(1, 0) == 900\n  pay(1, 1) == 500\n"
+  expected = """
+    excused fee: line 2 -> line 7: express is never both
+    1 of 1 test passed, 6 of 7 pairs covered, 1 excused
+
+    """
+  with_tool(() => {
+    expect run_cover(changed, tests, never_both) == CommandResult { stdout: expected }
+
+    offered = "excuse c \"only returned\"\n  from f: c = a + b\n  to any\n"
+    expect run_cover(adder.replace("return c", "d = c\nreturn c"), "", offered).stdout
+      .contains("excused c: line 2 -> line 3: only returned\nexcused c: line 2 -> line 4: only")
+  })
+}
+
 const repeats = """
   global g = 7
   entry f(a, x)
