@@ -13,7 +13,8 @@ pub type Problem = wrong_result(actual: Int, expected: Int) | stopped(Fault, at:
 // `line` is the call's line in the file of tests.
 pub data Failure { line: Int, problem: Problem }
 
-// A stack of this many places takes about 490 MB.
+// A stack of this many places can take about 970 MB. A local and a call each take 16 bytes, in two
+// lists that keep their room, so a test can fill each of those in turn.
 pub const default_max_stack = 30_000_000
 
 // These apply to each test.
