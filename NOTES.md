@@ -44,8 +44,9 @@ None.
 - In a file of tests, a line that starts with a name and `=` is judged as a setting, so `x == 5` is a bad one.
 - A test stops at its first failure, and the other tests still run. Failures are printed on
   standard output as they happen. If a test failed and pairs are missing too, the exit code is 3.
-- No test runs unless all the files are valid. Only the first mistake is reported: the program is read
-  first, then the tests, and then the excuses, each in the order given.
+- No test runs unless all the files are valid. Only the first mistake that's found is reported, which may not
+  be on a program's earliest bad line. The program is read first, then the tests, and then the excuses, each
+  in the order given.
 - A reason is blank if it has nothing but whitespace, of any kind. It may hold a `#`, but not a `"`.
 - Blank lines and comments may stand between an excuse's three lines. An excuse that the file's end cuts
   short is reported at its first line, and any other mistake at its own.
@@ -74,9 +75,10 @@ None.
 ### Decided by the owner
 - A test that fails still covers the pairs that it reached.
 - Conditions aren't evaluated, not even those that compare two numbers. A route is the shortest one, even
-  if it needs `1 < 0` to be true and a longer one would work.
+  if it needs `1 < 0` to be true and a longer one would work. It may also pass a read of an unassigned local.
 - A test may call the entries in any order, and any number of times. So a global that one entry assigns
   can reach a read in another.
 - The stack's default limit is 30 million. Steps have no default limit, so an endless loop runs until
   it's interrupted.
-- The time taken on very large programs is acceptable, with the figures that README.md gives.
+- The time taken on very large programs is acceptable, with the figures that README.md gives. So is the time
+  that routes take through very long code without branches.
