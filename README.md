@@ -24,10 +24,10 @@ So the test to add is a member with no coupon, `checkout(2000, 1, 0) == 1800`.
 
 `cover` takes one or more files of tests. With `--max-steps N` it fails a test that runs more than N
 statements, which stops an endless loop. Endless recursion is stopped by `--max-stack N`, the most calls
-and locals that a test may have at once. That's 30 million unless you set it. The stack takes at most
-about 970 MB then, or 32 bytes for each of them, on top of what the program and its pairs need. Endless
-recursion alone takes half that. The most is for a test that fills the stack once with locals and once with
-calls, since each has its own memory, which is kept until the test ends.
+and locals that a test may have at once. That's 30 million unless you set it. The stack then takes at most
+about 970 MB, or 32 bytes times the limit, on top of what the program and its pairs need. That's for a test
+that fills it once with locals and once with calls, since each kind has its own memory, which is kept until
+the test ends. Endless recursion alone takes half as much.
 
 It exits with 3 if a test failed, else 1 if a pair is missing, else 4 if an excuse is stale or needless,
 and else 0. It exits with 2 for a bad file or option or for output that can't be written. If its reader

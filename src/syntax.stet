@@ -37,9 +37,8 @@ fn break_inside(text: Str) -> Text? {
   for c in text.chars {
     match c {
       ' ' | '\t' | '\r' => {}
-      '\u{b}' | '\u{c}' | '\u{85}' | '\u{2028}' | '\u{2029}' => if has_begun
-          and first_break is none {
-        first_break = c
+      '\u{b}' | '\u{c}' | '\u{85}' | '\u{2028}' | '\u{2029}' => {
+        if has_begun { first_break = first_break else c }
       }
       else => {
         if first_break is some(found) { return "U+{Int(found).hex(4).upper_ascii()}" }
