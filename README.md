@@ -23,7 +23,8 @@ The example's tests take both ways of every branch, yet the member's discount ne
 So the test to add is a member with no coupon, `checkout(2000, 1, 0) == 1800`.
 
 `cover` takes one or more files of tests. With `--max-steps N` it fails a test that runs more than N
-statements, which stops an endless loop. Endless recursion is stopped by `--max-stack N`, the most calls
+statements. Without that, an endless loop runs until it's interrupted.
+Endless recursion is stopped by `--max-stack N`, the most calls
 and locals that a test may have at once. That's 30 million unless you set it. The stack then takes at most
 about 970 MB, or 32 bytes times the limit, on top of what the program and its pairs need. That's for a test
 that fills it once with locals and once with calls, since each kind has its own memory, which is kept until
@@ -91,13 +92,16 @@ to and that nothing can read. If line 6 of the example is misspelled as `discont
     unread discont: line 6
     2 of 2 tests passed, 12 of 12 pairs covered
 
-An unused parameter is named too, with its routine's first line, but a `global` line never is. Two more
+Each unused parameter is named too, with its routine's first line, but a `global` line never is. Two more
 notes may follow: one for the lines that no test can get to, and one for each `x = f()` whose call can't
 return. None of these changes the totals or the exit code, since no new test could cure one.
 
 ## Reading a route
-A route shows its two ends, and each branch, call and return between them. Conditions aren't
-evaluated, so it may ask for some that can't all hold.
+A route shows its two ends, and each branch, call and return between them.
+
+**A route is the shortest one, and a test may not be able to follow it.** Conditions aren't evaluated, so it may
+ask for some that can't all hold, or even for `1 < 0` to be true. It may also pass a read of an unassigned local,
+so that a test which follows it fails. In each case, a longer route may still work.
 
 | Word | What happens at that line |
 |-|-|
@@ -142,7 +146,8 @@ To reach a state directly, a test may also set any global to a number, before, b
 
 The global keeps that value until the program assigns it, the test sets it again or the test ends. A setting
 isn't a statement for `--max-steps`. Its value comes from none of the program's assignments, so **a read of
-it covers no pair**. What the program assigns after that counts as usual.
+it covers no pair**, even if the global already held that number. What the program assigns after that counts
+as usual.
 
 ## What's proved
 These hold for every program and test, unless the tool stops with a panic. They're about what the tool
