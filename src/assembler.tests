@@ -1,4 +1,5 @@
 import random
+import ./helpers { mistake_in }
 import ./sketch
 
 const sample = """
@@ -38,11 +39,7 @@ test "a program, worked by hand" {
   expect assembled.routines[1].first_local == 2 and assembled.routines[1].first_assignment == 4
 }
 
-// The statements are separated by semicolons here, to keep each case on one line.
-fn problem(source: Str) -> Text {
-  _ = assemble(source.replace(";", "\n")) catch e { return "{e.line}: {e.message}" }
-  "none"
-}
+fn problem(lines: Str) -> Text { mistake_in(lines, source => assemble(source)) }
 
 test "a mistake in a declaration is named, with its line" {
   expect problem("") == "1: the program has no entry for a test to call"

@@ -1,3 +1,5 @@
+import ./helpers { mistake_in }
+
 test "comments, spacing, line ends and quotes are as in test files" {
   source = "\u{feff}# agreed\r\n\texcuse x\" see #12 \" # a\r\n\n# b\n"
     + "from  f\t2 of 3 :x = 1 # c\nto g: return x"
@@ -26,11 +28,7 @@ test "the format's own words can be names" {
     == [Subject { variable: word, from: :line(name), to: :line(name) }]
 }
 
-// Semicolons separate the source's lines.
-fn problem(source: Str) -> Text {
-  _ = parse(source.replace(";", "\n"), "e") catch e { return "{e.line}: {e.message}" }
-  "none"
-}
+fn problem(lines: Str) -> Text { mistake_in(lines, source => parse(source, "e")) }
 
 test problem {
   `from global`                               => "1: expected 'excuse'"

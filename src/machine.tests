@@ -1,50 +1,42 @@
 import random
-import ./assembler
-import ./flow { Flow }
-import ./pairs { Pairs }
+import ./helpers { as_lines, line_pair, with_pairs }
 import ./plain_machine
 import ./plain_pairs { LinePair }
-import ./search { Search }
 import ./sketch
 
 data Outcome { problems: List<Text>, covered: List<LinePair> }
 
 fn outcome(source: Str, tests: Str, max_steps: Int? = none) -> Outcome {
-  assembled = assembler.assemble(source)
-  graph = Flow.new(assembled)
-  var finder = Search.new(assembled, graph)
-  table = Pairs.new(assembled, edit finder)
-  var seen = Coverage.new(table, assembled.reads.size)
-  var found = Outcome { problems: [], covered: [] }
-  for test in suite.parse(tests, assembled) {
-    run(assembled, test, Limits { max_steps }, edit seen) catch failure {
-      found.problems.push(match failure.problem {
-        :wrong_result(actual, _) => "returned {actual}"
-        :stopped(:unassigned(id), at) =>
-          "{assembled.variables[id].name} at {assembled.origins[at].line}"
-        :stopped(fault, at) => "{fault} at {assembled.origins[at].line}"
-      })
+  with_pairs(source, (assembled, table, edit _) => {
+    var seen = Coverage.new(table, assembled.reads.size), problems = List<Text>()
+    for test in suite.parse(tests, assembled) {
+      run(assembled, test, Limits { max_steps }, edit seen) catch failure {
+        problems.push(describe(assembled, failure.problem))
+      }
     }
-  }
 
-  for bit, pair in table.all {
-    if not seen.is_covered(bit) { continue }
-    from = assembled.assignments[pair.assignment]
-    to = assembled.reads[pair.read]
-    name = assembled.variables[from.variable].name
-    found.covered.push(
-      (name, assembled.origins[from.address].line, assembled.origins[to.address].line)
-    )
-  }
+    var covered = List<LinePair>()
+    for bit, pair in table.all {
+      if seen.is_covered(bit) { covered.push(line_pair(assembled, pair)) }
+    }
 
-  found.covered.sort()
-  found
+    Outcome { problems, covered: covered.sorted() }
+  })
+}
+
+fn describe(assembled: Program, problem: Problem) -> Text {
+  match problem {
+    :wrong_result(actual, _) => "returned {actual}"
+    :stopped(:unassigned(id), at) =>
+      "{assembled.variables[id].name} at {assembled.origins[at].line}"
+    :stopped(fault, at) => "{fault} at {assembled.origins[at].line}"
+  }
 }
 
 // Runs one test, and returns its covered pairs as "x 2>5", and then its problem if it has one.
 // Semicolons separate the lines.
 fn summary(source: Str, calls: Str, max_steps: Int? = none) -> Text {
-  found = outcome(source.replace(";", "\n"), "test \"\"; {calls}".replace(";", "\n"), max_steps)
+  found = outcome(as_lines(source), as_lines("test \"\"; {calls}"), max_steps)
   (found.covered.map(((name, from, to)) => "{name} {from}>{to}") + found.problems).join(", ")
 }
 

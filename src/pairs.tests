@@ -1,19 +1,13 @@
 import random
-import ./assembler
-import ./flow { Flow }
+import ./helpers { as_lines, line_pair, with_pairs }
 import ./plain_pairs { LinePair }
 import ./sketch
 
 fn line_pairs(source: Str) -> List<LinePair> {
-  assembled = assembler.assemble(source)
-  graph = Flow.new(assembled)
-  var finder = Search.new(assembled, graph)
-  Pairs.new(assembled, edit finder).all.map(pair => {
-    from = assembled.assignments[pair.assignment]
-    to = assembled.reads[pair.read]
-    name = assembled.variables[from.variable].name
-    (name, assembled.origins[from.address].line, assembled.origins[to.address].line)
-  })
+  with_pairs(
+    source,
+    (assembled, table, edit _) => table.all.map(pair => line_pair(assembled, pair)),
+  )
 }
 
 test "the pairs of a random program are exactly the model's" (seed: u64) {
@@ -26,7 +20,7 @@ test "the pairs of a random program are exactly the model's" (seed: u64) {
 
 // Returns the pairs as "x 2>5", by their lines. Semicolons separate the source's lines.
 fn pairs_of(source: Str) -> Text {
-  line_pairs(source.replace(";", "\n")).map(((name, from, to)) => "{name} {from}>{to}").join(", ")
+  line_pairs(as_lines(source)).map(((name, from, to)) => "{name} {from}>{to}").join(", ")
 }
 
 test "a later assignment hides an earlier one, unless it can be skipped" {

@@ -1,32 +1,26 @@
 import random
-import ./assembler
 import ./coverage { Coverage }
-import ./flow { Flow }
+import ./helpers { as_lines, with_pairs }
 import ./plain_pairs { DeadLines }
 import ./plain_routes
 import ./sketch
 
 // Returns the report for a program that has no tests, so that every pair is missing.
 fn all_routes(source: Str) -> Text {
-  assembled = assembler.assemble(source)
-  graph = Flow.new(assembled)
-  var finder = Search.new(assembled, graph), output = List<u8>()
-  table = Pairs.new(assembled, edit finder)
-  seen = Coverage.new(table, assembled.reads.size)
-  missing(
-    assembled,
-    Audit.new(assembled, seen, []),
-    as_drafts: false,
-    edit finder,
-    bytes => output.extend(bytes),
-  )
+  var output = List<u8>()
+  with_pairs(source, (assembled, table, edit finder) => {
+    seen = Coverage.new(table, assembled.reads.size)
+    audited = Audit.new(assembled, seen, [])
+    missing(assembled, audited, as_drafts: false, edit finder, bytes => output.extend(bytes))
+  })
+
   output.utf8_lossy()
 }
 
 // Returns a pair's route as "assign 2, true 3, read 5". Semicolons separate the source's lines.
 fn route(source: Str, pair: Str) -> Text {
   (_, some(rest)) =
-    all_routes(source.replace(";", "\n")).cut_text("missing {pair}\n") else return "no such pair"
+    all_routes(as_lines(source)).cut_text("missing {pair}\n") else return "no such pair"
   rest.cut_text("\n\n").0
     .lines()
     .map(line => {
@@ -121,11 +115,11 @@ test "no line that a value can get to is said to be out of reach" (seed: u64) {
 
 // Returns what `list` prints.
 fn listing(source: Str) -> Text {
-  assembled = assembler.assemble(source)
-  graph = Flow.new(assembled)
-  var finder = Search.new(assembled, graph), output = List<u8>()
-  table = Pairs.new(assembled, edit finder)
-  list(assembled, table, finder.is_reachable, bytes => output.extend(bytes))
+  var output = List<u8>()
+  with_pairs(source, (assembled, table, edit finder) => {
+    list(assembled, table, finder.is_reachable, bytes => output.extend(bytes))
+  })
+
   output.utf8_lossy()
 }
 

@@ -1,10 +1,11 @@
 // The search is proved to meet these rules, so these tests make sure that the rules refuse a wrong
 // route.
 import ./assembler
+import ./helpers { as_lines }
 
 // Semicolons may separate the lines. Addresses count the instructions from 0, with a `:test` after
 // the globals.
-fn assembled(lines: Str) -> Program { assembler.assemble(lines.replace(";", "\n")) }
+fn assembled(lines: Str) -> Program { assembler.assemble(as_lines(lines)) }
 
 fn detour(routine: RoutineId, path: [Address]) -> Detour {
   Detour { routine, steps: path, rank: proof_only(Rank { height: 0 }) }

@@ -1,4 +1,5 @@
 import ./assembler
+import ./helpers { as_lines }
 
 // None of these stops a value. Semicolons separate the lines, and `?` stands for a new label.
 table Piece     | lines: Str {
@@ -29,7 +30,7 @@ test "a search's work is in proportion to the code, whatever that has many of" {
   source += routine_of("entry first()", pieces)
   for i in 0..100 { source += "entry e{i}(); shared(); first(); end;" }
 
-  assembled = assembler.assemble(source.replace(";", "\n"))
+  assembled = assembler.assemble(as_lines(source))
   graph = Flow.new(assembled)
   var finder = Search.new(assembled, graph)
 

@@ -1,4 +1,5 @@
 import ./assembler
+import ./helpers { mistake_in }
 
 fn parsed(source: Str) -> List<Test> {
   routines = "routine helper()\nend\nentry f(x)\nend\nentry test()\nend"
@@ -34,10 +35,7 @@ test "settings keep their places among the calls" {
   expect parsed(source) == [Test { name: "a", actions }]
 }
 
-fn problem(source: Str) -> Text {
-  _ = parsed(source) catch e { return "{e.line}: {e.message}" }
-  "none"
-}
+fn problem(lines: Str) -> Text { mistake_in(lines, source => parsed(source)) }
 
 test "a mistake is named, with its line" {
   expect problem("f(1)") == "1: expected 'test' before the first call"
