@@ -1,20 +1,38 @@
 // These tests run the real main on a simulated machine.
 import random
-import server/scenarios { CommandResult, run_command, start_command, write_file }
+import server/scenarios { CommandResult, run_command, start_command }
 import ./plain_excuses { PlainExcuse }
 import ./plain_machine
 import ./plain_pairs { LinePair }
 import ./sketch
 
-const checkout: [u8] = embed "../examples/checkout.routines"
-const cases: [u8] = embed "../examples/checkout.cases"
+const checkout: Str = embed "../examples/checkout.routines"
+const checkout_tests: Str = embed "../examples/checkout.cases"
 
-fn with_tool(scene: fn()) {
-  scenarios.run(main, autostart: false, () => {
-    write_file("checkout", checkout)
-    write_file("cases", cases)
-    scene()
-  })
+// Runs the command on a new machine that has only these files, each a name and its contents.
+fn run_tool(arguments: Str, files: [(Str, [u8])] = []) -> CommandResult {
+  var printed = CommandResult {}
+  scenarios.run(main, autostart: false, files: files, () => { printed = run_command(arguments) })
+  printed
+}
+
+// In what this prints, the program's file is called p.
+fn run_list(source: Str) -> CommandResult { run_tool("list p", [("p", source)]) }
+
+// The program's file is called p, the tests' t and the excuses' e.
+fn run_cover(
+  source: Str,
+  tests: Str = "",
+  offered: Str? = none,
+  options: Str = "",
+) -> CommandResult {
+  var files: List<(Str, [u8])> = [("p", source), ("t", tests)], arguments = "cover p t"
+  if offered is some(text) {
+    files.push(("e", text))
+    arguments += " --excuses e"
+  }
+
+  run_tool("{arguments} {options}", files)
 }
 
 test "list prints every pair" with scenarios {
@@ -35,17 +53,12 @@ test "list prints every pair" with scenarios {
     13 pairs
 
     """
-  with_tool(() => {
-    expect run_command("list checkout") == CommandResult { stdout: expected }
-  })
+  expect run_list(checkout) == CommandResult { stdout: expected }
 }
 
 test "list names the lines that no test can get to" with scenarios {
-  with_tool(() => {
-    write_file("dead", "entry f(x)\nreturn x\nx = x + 1\nend\nroutine unused(y)\nend\n")
-    expect run_command("list dead").stdout
-      == "x: line 1 -> line 2\nleft out, since no test can get there: lines 3, 5\n1 pair\n"
-  })
+  expect run_list("entry f(x)\nreturn x\nx = x + 1\nend\nroutine unused(y)\nend\n").stdout
+    == "x: line 1 -> line 2\nleft out, since no test can get there: lines 3, 5\n1 pair\n"
 }
 
 test "cover names them too, even if they only read, and still exits with 0" with scenarios {
@@ -64,16 +77,12 @@ test "cover names them too, even if they only read, and still exits with 0" with
     1 of 1 test passed, 1 of 1 pair covered
 
     """
-  with_tool(() => {
-    write_file("dead", source)
-    write_file("tests", "test \"a\"\nf(1) == 1\n")
-    expect run_command("cover dead tests") == CommandResult { stdout: expected }
-  })
+  expect run_cover(source, "test \"a\"\nf(1) == 1\n") == CommandResult { stdout: expected }
 }
 
 test "the lines that are left out come after the failures and the missing pairs" with scenarios {
   expected = """
-    failed "a" at tests:2: line 2 divides by zero
+    failed "a" at t:2: line 2 divides by zero
     missing x: line 2 -> line 3
         assign     2  x = 1 / 0
         read       3  return x
@@ -82,35 +91,29 @@ test "the lines that are left out come after the failures and the missing pairs"
     0 of 1 test passed, 0 of 1 pair covered
 
     """
-  with_tool(() => {
-    write_file("dead", "entry f()\nx = 1 / 0\nreturn x\nx = 2\nend\n")
-    write_file("tests", "test \"a\"\nf()\n")
-    expect run_command("cover dead tests") == CommandResult { exit_code: 3, stdout: expected }
-  })
+  expect run_cover("entry f()\nx = 1 / 0\nreturn x\nx = 2\nend\n", "test \"a\"\nf()\n")
+    == CommandResult { exit_code: 3, stdout: expected }
 }
 
 test "a call that never returns isn't said to be out of a test's reach" with scenarios {
   expected = """
-    failed "a" at tests:2: line 2 would exceed --max-steps
+    failed "a" at t:2: line 2 would exceed --max-steps
     left out, since no test can get there: line 3
     never assigns, since its call can't return: line 2
     0 of 1 test passed, 1 of 1 pair covered
 
     """
-  with_tool(() => {
-    write_file("endless", "entry f(n)\nx = f(n)\nreturn x\nend\n")
-    write_file("tests", "test \"a\"\nf(1)\n")
-    expect run_command("cover endless tests --max-steps 9")
-      == CommandResult { exit_code: 3, stdout: expected }
-  })
+  expect run_cover(
+    "entry f(n)\nx = f(n)\nreturn x\nend\n",
+    "test \"a\"\nf(1)\n",
+    options: "--max-steps 9",
+  ) == CommandResult { exit_code: 3, stdout: expected }
 }
 
 test "a discount that's assigned to a misspelled name is unread" with scenarios {
   expected = "unread discont: line 6\n2 of 2 tests passed, 12 of 12 pairs covered\n"
-  with_tool(() => {
-    write_file("typo", checkout.replace("discount = 10", "discont = 10"))
-    expect run_command("cover typo cases") == CommandResult { stdout: expected }
-  })
+  typo = checkout.replace("discount = 10", "discont = 10")
+  expect run_cover(typo, checkout_tests) == CommandResult { stdout: expected }
 }
 
 test "unused parameters and overwritten values are unread, in the order of the pairs"
@@ -139,10 +142,7 @@ test "unused parameters and overwritten values are unread, in the order of the p
     3 pairs
 
     """
-  with_tool(() => {
-    write_file("p", source)
-    expect run_command("list p") == CommandResult { stdout: expected }
-  })
+  expect run_list(source) == CommandResult { stdout: expected }
 }
 
 test "a global line is never unread, and nor is an assignment that has a pair" with scenarios {
@@ -170,10 +170,7 @@ test "a global line is never unread, and nor is an assignment that has a pair" w
     6 pairs
 
     """
-  with_tool(() => {
-    write_file("p", source)
-    expect run_command("list p") == CommandResult { stdout: expected }
-  })
+  expect run_list(source) == CommandResult { stdout: expected }
 }
 
 test "a read that no test can get to doesn't count, and no assignment is named twice"
@@ -201,10 +198,7 @@ test "a read that no test can get to doesn't count, and no assignment is named t
     1 pair
 
     """
-  with_tool(() => {
-    write_file("p", source)
-    expect run_command("list p") == CommandResult { stdout: expected }
-  })
+  expect run_list(source) == CommandResult { stdout: expected }
 }
 
 test "unread lines follow the routes, and a pair that's only missing isn't one" with scenarios {
@@ -234,11 +228,8 @@ test "unread lines follow the routes, and a pair that's only missing isn't one" 
     1 of 1 test passed, 5 of 6 pairs covered
 
     """
-  with_tool(() => {
-    write_file("p", source)
-    write_file("t", "test \"zero\"\n  f(0) == 0\n")
-    expect run_command("cover p t") == CommandResult { exit_code: 1, stdout: expected }
-  })
+  expect run_cover(source, "test \"zero\"\n  f(0) == 0\n")
+    == CommandResult { exit_code: 1, stdout: expected }
 }
 
 test "tests of every branch still miss the member's discount" with scenarios {
@@ -255,17 +246,13 @@ test "tests of every branch still miss the member's discount" with scenarios {
     2 of 2 tests passed, 12 of 13 pairs covered
 
     """
-  with_tool(() => {
-    expect run_command("cover checkout cases") == CommandResult { exit_code: 1, stdout: expected }
-  })
+  expect run_cover(checkout, checkout_tests) == CommandResult { exit_code: 1, stdout: expected }
 }
 
 test "a test in a second file covers the last pair" with scenarios {
-  with_tool(() => {
-    write_file("more", "test \"a member with no coupon\"\ncheckout(2000, 1, 0) == 1800\n")
-    expect run_command("cover checkout cases more")
-      == CommandResult { stdout: "3 of 3 tests passed, 13 of 13 pairs covered\n" }
-  })
+  more = "test \"a member with no coupon\"\ncheckout(2000, 1, 0) == 1800\n"
+  expect run_tool("cover p t more", [("p", checkout), ("t", checkout_tests), ("more", more)])
+    == CommandResult { stdout: "3 of 3 tests passed, 13 of 13 pairs covered\n" }
 }
 
 test "each kind of failure is reported, and the other tests still run" with scenarios {
@@ -296,22 +283,18 @@ test "each kind of failure is reported, and the other tests still run" with scen
       divide(1, 1) == 0
     """
   expected = """
-    failed "wrong\u{fffd}" at tests:2: expected 1, but got 0
-    failed "zero" at tests:4: line 2 divides by zero
-    failed "large" at tests:6: line 2 overflows 64 bits
-    failed "endless" at tests:8: line 6 would exceed --max-steps
-    failed "early" at tests:10: line 9 reads x before it's assigned
+    failed "wrong\u{fffd}" at t:2: expected 1, but got 0
+    failed "zero" at t:4: line 2 divides by zero
+    failed "large" at t:6: line 2 overflows 64 bits
+    failed "endless" at t:8: line 6 would exceed --max-steps
+    failed "early" at t:10: line 9 reads x before it's assigned
     unread c: line 2
     unread x: line 9
     1 of 6 tests passed, 2 of 2 pairs covered
 
     """
-  with_tool(() => {
-    write_file("source", source)
-    write_file("tests", tests)
-    expect run_command("cover source tests --max-steps 100")
-      == CommandResult { exit_code: 3, stdout: expected }
-  })
+  expect run_cover(source, tests, options: "--max-steps 100")
+    == CommandResult { exit_code: 3, stdout: expected }
 }
 
 test "a wrong result fails where 0 or a negative number was expected" with scenarios {
@@ -330,20 +313,15 @@ test "a wrong result fails where 0 or a negative number was expected" with scena
     1 of 3 tests passed, 1 of 1 pair covered
 
     """
-  with_tool(() => {
-    write_file("p", "entry f(a)\n  return a\nend\n")
-    write_file("t", tests)
-    expect run_command("cover p t") == CommandResult { exit_code: 3, stdout: expected }
-  })
+  expect run_cover("entry f(a)\n  return a\nend\n", tests)
+    == CommandResult { exit_code: 3, stdout: expected }
 }
 
 test "--max-stack counts each call and each of its locals" with scenarios {
-  with_tool(() => {
-    // checkout has four locals, and total has three.
-    expect run_command("cover checkout cases --max-stack 9").exit_code == 1
-    short = run_command("cover checkout cases --max-stack 8")
-    expect short.exit_code == 3 and short.stdout.count(": line 9 would exceed --max-stack\n") == 2
-  })
+  // checkout has four locals, and total has three.
+  expect run_cover(checkout, checkout_tests, options: "--max-stack 9").exit_code == 1
+  short = run_cover(checkout, checkout_tests, options: "--max-stack 8")
+  expect short.exit_code == 3 and short.stdout.count(": line 9 would exceed --max-stack\n") == 2
 }
 
 test "a failure in one file doesn't stop the tests of the next" with scenarios {
@@ -353,14 +331,15 @@ test "a failure in one file doesn't stop the tests of the next" with scenarios {
     3 of 5 tests passed, 13 of 13 pairs covered
 
     """
-  with_tool(() => {
-    write_file("early", "test \"first\"\ncheckout(2000, 0, 0) == 1\n")
-    write_file("empty", "")
-    member = "test \"member\"\ncheckout(2000, 1, 0) == 1800\n"
-    write_file("late", "{member}test \"last\"\ncheckout(2000, 0, 0) == 2\n")
-    expect run_command("cover checkout early empty cases late")
-      == CommandResult { exit_code: 3, stdout: expected }
-  })
+  member = "test \"member\"\ncheckout(2000, 1, 0) == 1800\n"
+  printed = run_tool("cover p early empty t late", [
+    ("p", checkout),
+    ("early", "test \"first\"\ncheckout(2000, 0, 0) == 1\n"),
+    ("empty", ""),
+    ("t", checkout_tests),
+    ("late", "{member}test \"last\"\ncheckout(2000, 0, 0) == 2\n"),
+  ])
+  expect printed == CommandResult { exit_code: 3, stdout: expected }
 }
 
 // Returns the place of each failure that `cover` printed, as "file:2:".
@@ -401,19 +380,20 @@ test "cover agrees with the models on random tests in several files" (seed: u64)
 
   all = plain_pairs.all(statements)
   missing = all.filter(pair => not covered.has(pair))
-  with_tool(() => {
-    write_file("source", sketch.source(statements))
-    for name, source in files { write_file(name, source) }
-    printed = run_command("cover source one two three --max-steps 150")
-    expect failures_in(printed.stdout) == failures
-    expect missing_pairs_in(printed.stdout).sorted() == missing
-    expect unread_in(printed.stdout) == plain_pairs.unread(statements)
+  printed = run_tool("cover p one two three --max-steps 150", [
+    ("p", sketch.source(statements)),
+    ("one", files["one"]),
+    ("two", files["two"]),
+    ("three", files["three"]),
+  ])
+  expect failures_in(printed.stdout) == failures
+  expect missing_pairs_in(printed.stdout).sorted() == missing
+  expect unread_in(printed.stdout) == plain_pairs.unread(statements)
 
-    passed = "{test_count - failures.size} of {test_count.with_noun("test", "tests")} passed"
-    pairs = "{covered.size} of {all.size.with_noun("pair", "pairs")} covered"
-    expect printed.stdout.lines().last() == "{passed}, {pairs}"
-    expect printed.exit_code == if failures.size > 0 { 3 } else if missing.size > 0 { 1 } else { 0 }
-  })
+  passed = "{test_count - failures.size} of {test_count.with_noun("test", "tests")} passed"
+  pairs = "{covered.size} of {all.size.with_noun("pair", "pairs")} covered"
+  expect printed.stdout.lines().last() == "{passed}, {pairs}"
+  expect printed.exit_code == if failures.size > 0 { 3 } else if missing.size > 0 { 1 } else { 0 }
 }
 
 fn refusal(message: Str) -> CommandResult {
@@ -421,75 +401,58 @@ fn refusal(message: Str) -> CommandResult {
 }
 
 test "a program that can't be read is refused" with scenarios {
-  with_tool(() => {
-    write_file("typo", "entry f()\n  goto nowhere\nend\n")
-    write_file("binary", [u8(0xff)])
-    expect run_command("list typo") == refusal("typo:2: this routine has no label called nowhere")
-    expect run_command("list binary") == refusal("binary: it isn't UTF-8 text")
-    expect run_command("list absent") == refusal("absent: no such file or folder")
-    expect run_command("list").exit_code == 2
-  })
+  expect run_list("entry f()\n  goto nowhere\nend\n")
+    == refusal("p:2: this routine has no label called nowhere")
+  expect run_tool("list binary", [("binary", [u8(0xff)])]) == refusal("binary: it isn't UTF-8 text")
+  expect run_tool("list absent") == refusal("absent: no such file or folder")
+  expect run_tool("list").exit_code == 2
 }
 
 test "no test runs unless every file and option is valid" with scenarios {
-  with_tool(() => {
-    write_file("bad", "test \"a\"\ncheckout(1)\n")
-    expect run_command("cover checkout cases bad")
-      == refusal("bad:2: checkout takes 3 arguments, not 1")
-    expect run_command("cover checkout absent") == refusal("absent: no such file or folder")
-    expect run_command("cover checkout").exit_code == 2
-    expect run_command("cover checkout cases --max-steps 0").exit_code == 2
-    expect run_command("cover checkout cases --max-stack 0").exit_code == 2
-  })
+  bad = "test \"a\"\ncheckout(1)\n"
+  expect run_tool("cover p t bad", [("p", checkout), ("t", checkout_tests), ("bad", bad)])
+    == refusal("bad:2: checkout takes 3 arguments, not 1")
+  expect run_tool("cover p absent", [("p", checkout)]) == refusal("absent: no such file or folder")
+  expect run_tool("cover p", [("p", checkout)]).exit_code == 2
+  expect run_cover(checkout, checkout_tests, options: "--max-steps 0").exit_code == 2
+  expect run_cover(checkout, checkout_tests, options: "--max-stack 0").exit_code == 2
 }
 
 test "a carriage return after a comment doesn't hide the call that follows it" with scenarios {
-  with_tool(() => {
-    write_file("mixed", "test \"member\"\ncheckout(2000, 1, 0)  # first\rcheckout(1, 0, 0) == 2\n")
-    expect run_command("cover checkout cases mixed")
-      == refusal("mixed:2: a line has to end with LF or CR LF, not CR alone")
-  })
+  mixed = "test \"member\"\ncheckout(2000, 1, 0)  # first\rcheckout(1, 0, 0) == 2\n"
+  expect run_tool("cover p t mixed", [("p", checkout), ("t", checkout_tests), ("mixed", mixed)])
+    == refusal("mixed:2: a line has to end with LF or CR LF, not CR alone")
 }
 
 fn hidden_break(place: Str, code: Str) -> CommandResult {
   refusal("{place}: a line has to end with LF or CR LF, not {code}")
 }
 
-test "nor does a rarer line break hide a check, a statement or an excuse" with scenarios {
+test "a rare line break in a comment doesn't hide a check, a statement or an excuse"
+    with scenarios {
   source = "entry f(a)\n  return a\nend\n"
-  with_tool(() => {
-    expect run_cover(source, "test \"two checks\"\n  f(1) == 1 # c\u{2028}  f(1) == 2\n", "", "")
-      == hidden_break("t:2", "U+2028")
-    expect run_cover(source, "", "# gone\u{85}excuse x \"why\"\u{85}from global\u{85}to any\n")
-      == hidden_break("e:1", "U+0085")
+  expect run_cover(source, "test \"two checks\"\n  f(1) == 1 # c\u{2028}  f(1) == 2\n")
+    == hidden_break("t:2", "U+2028")
+  expect run_cover(source, offered: "# gone\u{85}excuse x \"why\"\u{85}from global\u{85}to any\n")
+    == hidden_break("e:1", "U+0085")
 
-    write_file("p", "entry f(a)\n  # then double it\u{c}  a = a * 2\n  return a\nend\n")
-    expect run_command("list p") == hidden_break("p:2", "U+000C")
-  })
+  expect run_list("entry f(a)\n  # then double it\u{c}  a = a * 2\n  return a\nend\n")
+    == hidden_break("p:2", "U+000C")
 }
 
 test "a rare line break at the start or the end of a line isn't inside it" with scenarios {
   source = "\u{c}\nentry f(a)\n  return a\nend\n"
   tests = "test \"ends of lines\" # a\u{2028}\n  f(1) == 1 # b\u{85}\n"
-  with_tool(() => {
-    expect run_cover(source, tests, "# none yet\u{2029}\n# nor here\u{b}\n")
-      == CommandResult { stdout: "1 of 1 test passed, 1 of 1 pair covered, 0 excused\n" }
-  })
+  expect run_cover(source, tests, "# none yet\u{2029}\n# nor here\u{b}\n")
+    == CommandResult { stdout: "1 of 1 test passed, 1 of 1 pair covered, 0 excused\n" }
 }
 
 test "a reader that goes away ends the tool with 141" with scenarios {
-  with_tool(() => {
-    process = start_command("list checkout")
+  scenarios.run(main, autostart: false, files: [("p", checkout)], () => {
+    process = start_command("list p")
     process.close_output()
     expect process.wait_for_exit(1m) == 141
   })
-}
-
-fn run_cover(source: Str, tests: Str, offered: Str, options: Str = "--excuses e") -> CommandResult {
-  write_file("p", source)
-  write_file("t", tests)
-  write_file("e", offered)
-  run_command("cover p t {options}")
 }
 
 const fees = """
@@ -520,9 +483,7 @@ test "an excused pair is no longer missing" with scenarios {
     1 of 1 test passed, 7 of 8 pairs covered, 1 excused
 
     """
-  with_tool(() => {
-    expect run_cover(fees, tests, offered) == CommandResult { stdout: expected }
-  })
+  expect run_cover(fees, tests, offered) == CommandResult { stdout: expected }
 }
 
 test "from global, to any and a routine called any, where the first reason wins" with scenarios {
@@ -557,9 +518,7 @@ test "from global, to any and a routine called any, where the first reason wins"
     1 of 1 test passed, 5 of 7 pairs covered, 2 excused
 
     """
-  with_tool(() => {
-    expect run_cover(source, tests, offered) == CommandResult { stdout: expected }
-  })
+  expect run_cover(source, tests, offered) == CommandResult { stdout: expected }
 }
 
 test "an earlier to any gives the reason, and control characters are replaced" with scenarios {
@@ -571,19 +530,15 @@ test "an earlier to any gives the reason, and control characters are replaced" w
       from f: c = a + b
       to f: return c
     """
-  with_tool(() => {
-    expect run_cover(adder, "", offered).stdout.lines().last_items(2) == [
-      "excused c: line 2 -> line 3: a\u{fffd}b\u{fffd}",
-      "0 of 0 tests passed, 0 of 3 pairs covered, 1 excused",
-    ]
-  })
+  expect run_cover(adder, offered: offered).stdout.lines().last_items(2) == [
+    "excused c: line 2 -> line 3: a\u{fffd}b\u{fffd}",
+    "0 of 0 tests passed, 0 of 3 pairs covered, 1 excused",
+  ]
 }
 
 test "the totals count the excused pairs even if the file is empty" with scenarios {
-  with_tool(() => {
-    expect run_cover(adder, "test \"a\"\nf(1, 2)", "")
-      == CommandResult { stdout: "1 of 1 test passed, 3 of 3 pairs covered, 0 excused\n" }
-  })
+  expect run_cover(adder, "test \"a\"\nf(1, 2)", offered: "")
+    == CommandResult { stdout: "1 of 1 test passed, 3 of 3 pairs covered, 0 excused\n" }
 }
 
 test "no test runs if the excuses can't be read" with scenarios {
@@ -594,10 +549,9 @@ test "no test runs if the excuses can't be read" with scenarios {
       to f: c = a + b
     """
   tests = "test \"wrong\"\n  f(1, 2) == 4\n"
-  with_tool(() => {
-    expect run_cover(adder, tests, pasted) == refusal("e:2: an excuse needs a reason")
-    expect run_command("cover p t --excuses absent") == refusal("absent: no such file or folder")
-  })
+  expect run_cover(adder, tests, pasted) == refusal("e:2: an excuse needs a reason")
+  expect run_cover(adder, tests, options: "--excuses absent")
+    == refusal("absent: no such file or folder")
 }
 
 test "an excuse survives moved lines, and is stale once its line is gone" with scenarios {
@@ -638,9 +592,7 @@ test "an excuse survives moved lines, and is stale once its line is gone" with s
     1 of 1 test passed, 6 of 8 pairs covered, 1 excused
 
     """
-  with_tool(() => {
-    expect run_cover(source, tests, offered) == CommandResult { exit_code: 1, stdout: expected }
-  })
+  expect run_cover(source, tests, offered) == CommandResult { exit_code: 1, stdout: expected }
 }
 
 test "an excuse outlives its reason, and to any takes in later reads, as README.md warns"
@@ -652,13 +604,11 @@ test "an excuse outlives its reason, and to any takes in later reads, as README.
     1 of 1 test passed, 6 of 7 pairs covered, 1 excused
 
     """
-  with_tool(() => {
-    expect run_cover(changed, tests, never_both) == CommandResult { stdout: expected }
+  expect run_cover(changed, tests, never_both) == CommandResult { stdout: expected }
 
-    offered = "excuse c \"only returned\"\n  from f: c = a + b\n  to any\n"
-    expect run_cover(adder.replace("return c", "d = c\nreturn c"), "", offered).stdout
-      .contains("excused c: line 2 -> line 3: only returned\nexcused c: line 2 -> line 4: only")
-  })
+  offered = "excuse c \"only returned\"\n  from f: c = a + b\n  to any\n"
+  expect run_cover(adder.replace("return c", "d = c\nreturn c"), offered: offered).stdout
+    .contains("excused c: line 2 -> line 3: only returned\nexcused c: line 2 -> line 4: only")
 }
 
 const repeats = """
@@ -706,9 +656,7 @@ test "stale and needless excuses are named in file order, and the exit code is 4
     1 of 1 test passed, 8 of 10 pairs covered, 2 excused
 
     """
-  with_tool(() => {
-    expect run_cover(repeats, tests, offered) == CommandResult { exit_code: 4, stdout: expected }
-  })
+  expect run_cover(repeats, tests, offered) == CommandResult { exit_code: 4, stdout: expected }
 }
 
 test "even a test that fails makes an excuse needless" with scenarios {
@@ -724,9 +672,7 @@ test "even a test that fails makes an excuse needless" with scenarios {
     0 of 1 test passed, 3 of 3 pairs covered, 0 excused
 
     """
-  with_tool(() => {
-    expect run_cover(adder, tests, offered) == CommandResult { exit_code: 3, stdout: expected }
-  })
+  expect run_cover(adder, tests, offered) == CommandResult { exit_code: 3, stdout: expected }
 }
 
 test "each copy of an excuse is judged by itself, after the notes" with scenarios {
@@ -746,11 +692,12 @@ test "each copy of an excuse is judged by itself, after the notes" with scenario
     1 of 1 test passed, 1 of 2 pairs covered, 1 excused
 
     """
-  with_tool(() => {
-    write_file("e\u{1b}", partly.repeat(2) + tested.repeat(2) + unread + local)
-    expect run_cover(source, "test \"a\"\nf(0, 0)", "", "--excuses e\u{1b}")
-      == CommandResult { exit_code: 4, stdout: expected }
-  })
+  printed = run_tool("cover p t --excuses e\u{1b}", [
+    ("p", source),
+    ("t", "test \"a\"\nf(0, 0)"),
+    ("e\u{1b}", partly.repeat(2) + tested.repeat(2) + unread + local),
+  ])
+  expect printed == CommandResult { exit_code: 4, stdout: expected }
 }
 
 const two_fee_tests = "test \"fees\"\n  pay(0, 1) == 0\n  pay(1, 1) == 500\n"
@@ -777,12 +724,13 @@ test "files of excuses add up, and the first that's given has the reason" with s
     1 of 1 test passed, 6 of 8 pairs covered, 2 excused
 
     """
-  with_tool(() => {
-    write_file("z", never_both)
-    write_file("a", later)
-    expect run_cover(fees, two_fee_tests, "", "--excuses z --excuses a")
-      == CommandResult { stdout: expected }
-  })
+  printed = run_tool("cover p t --excuses z --excuses a", [
+    ("p", fees),
+    ("t", two_fee_tests),
+    ("z", never_both),
+    ("a", later),
+  ])
+  expect printed == CommandResult { stdout: expected }
 }
 
 test "an unneeded excuse is named by its own file, as often as that's given" with scenarios {
@@ -794,31 +742,33 @@ test "an unneeded excuse is named by its own file, as often as that's given" wit
     1 of 1 test passed, 7 of 8 pairs covered, 1 excused
 
     """
-  with_tool(() => {
-    write_file("p", fees)
-    write_file("t", all_fee_tests)
-    write_file("old", "# from last year\n\nexcuse tax \"gone\"\n  from global\n  to any\n")
-    write_file("empty", "")
-    write_file("new", "excuse fee \"by hand\"\n  from pay: fee = 900\n  to any\n{never_both}")
-    expect run_command("cover --excuses old p t --excuses empty --excuses new --excuses old")
-      == CommandResult { exit_code: 4, stdout: expected }
-  })
+  printed = run_tool("cover --excuses old p t --excuses empty --excuses new --excuses old", [
+    ("p", fees),
+    ("t", all_fee_tests),
+    ("old", "# from last year\n\nexcuse tax \"gone\"\n  from global\n  to any\n"),
+    ("empty", ""),
+    ("new", "excuse fee \"by hand\"\n  from pay: fee = 900\n  to any\n{never_both}"),
+  ])
+  expect printed == CommandResult { exit_code: 4, stdout: expected }
 }
 
 test "a file of excuses that's missing is refused, though a good one follows" with scenarios {
-  with_tool(() => {
-    expect run_cover(fees, all_fee_tests, never_both, "--excuses mislaid --excuses e")
-      == refusal("mislaid: no such file or folder")
-  })
+  printed = run_tool("cover p t --excuses mislaid --excuses e", [
+    ("p", fees),
+    ("t", all_fee_tests),
+    ("e", never_both),
+  ])
+  expect printed == refusal("mislaid: no such file or folder")
 }
 
 test "an excuse can't run on into the next file" with scenarios {
-  with_tool(() => {
-    write_file("top", "excuse fee \"express is never both\"\n  from pay: fee = 0\n")
-    write_file("rest", "  to pay: fee = fee - 400\n")
-    expect run_cover(fees, all_fee_tests, "", "--excuses top --excuses rest")
-      == refusal("top:1: the file ends before this excuse does")
-  })
+  printed = run_tool("cover p t --excuses top --excuses rest", [
+    ("p", fees),
+    ("t", all_fee_tests),
+    ("top", "excuse fee \"express is never both\"\n  from pay: fee = 0\n"),
+    ("rest", "  to pay: fee = fee - 400\n"),
+  ])
+  expect printed == refusal("top:1: the file ends before this excuse does")
 }
 
 test "drafts take the place of routes" with scenarios {
@@ -852,10 +802,8 @@ test "drafts take the place of routes" with scenarios {
     1 of 1 test passed, 5 of 10 pairs covered
 
     """
-  with_tool(() => {
-    expect run_cover(repeats, tests, "", "--draft")
-      == CommandResult { exit_code: 1, stdout: expected }
-  })
+  expect run_cover(repeats, tests, options: "--draft")
+    == CommandResult { exit_code: 1, stdout: expected }
 }
 
 test "an excused pair gets no draft" with scenarios {
@@ -879,10 +827,8 @@ test "an excused pair gets no draft" with scenarios {
     1 of 1 test passed, 0 of 3 pairs covered, 2 excused
 
     """
-  with_tool(() => {
-    expect run_cover(adder, tests, offered, "--excuses e --draft")
-      == CommandResult { exit_code: 1, stdout: expected }
-  })
+  expect run_cover(adder, tests, offered, options: "--draft")
+    == CommandResult { exit_code: 1, stdout: expected }
 }
 
 test "a draft keeps its line's tabs, and can be pasted whatever the source's line ends"
@@ -896,13 +842,11 @@ test "a draft keeps its line's tabs, and can be pasted whatever the source's lin
     done:\r
     end
     """
-  with_tool(() => {
-    drafts = run_cover(source, "", "", "--draft").stdout.cut_text("0 of 0 tests").0
-    expect drafts.ends_with("  from any: to\t= any(to)\n  to any: to\t= any(to)\n\n")
+  drafts = run_cover(source, options: "--draft").stdout.cut_text("0 of 0 tests").0
+  expect drafts.ends_with("  from any: to\t= any(to)\n  to any: to\t= any(to)\n\n")
 
-    pasted = run_cover(source, "", drafts.replace(`""`, `"why"`))
-    expect pasted.exit_code == 0 and pasted.stdout.ends_with("0 of 2 pairs covered, 2 excused\n")
-  })
+  pasted = run_cover(source, offered: drafts.replace(`""`, `"why"`))
+  expect pasted.exit_code == 0 and pasted.stdout.ends_with("0 of 2 pairs covered, 2 excused\n")
 }
 
 // Returns the routes or the drafts that `cover` printed, without their blank lines.
@@ -918,68 +862,69 @@ test "cover agrees with the model on random excuses in several files" (seed: u64
   statements = plain_excuses.repetitive_program(edit rng)
   source = sketch.source(statements)
   trial = plain_machine.random_trial(statements, 150, edit rng)
-  with_tool(() => {
-    // With no tests, every pair has a route.
-    untested = run_cover(source, "", "", "").stdout
-    (all, routes) = (missing_pairs_in(untested), blocks_in(untested))
-    expect all.sorted() == plain_pairs.all(statements)
 
-    drafts = all.map(pair => plain_excuses.draft(statements, pair))
-    given = plain_excuses.random_files(plain_excuses.random_excuses(drafts, edit rng), edit rng)
-    var offered = List<PlainExcuse>(), places = List<Text>(), options = "--max-steps 150"
-    for file in given {
-      var text = ""
-      for excuse in file.excuses {
-        place = "{file.name}:{text.count("\n") + 1}"
-        text += excuse.source("#{place}").replace(" = ", "=\t")
-        offered.push(excuse)
-        places.push(place)
-      }
+  // With no tests, every pair has a route.
+  untested = run_cover(source).stdout
+  (all, routes) = (missing_pairs_in(untested), blocks_in(untested))
+  expect all.sorted() == plain_pairs.all(statements)
 
-      write_file(file.name, text)
-      options += " --excuses {file.name}"
+  drafts = all.map(pair => plain_excuses.draft(statements, pair))
+  given = plain_excuses.random_files(plain_excuses.random_excuses(drafts, edit rng), edit rng)
+  var offered = List<PlainExcuse>(), places = List<Text>(), options = "--max-steps 150"
+  var files: List<(Text, Text)> = [("p", source), ("t", trial.source)]
+  for file in given {
+    var text = ""
+    for excuse in file.excuses {
+      place = "{file.name}:{text.count("\n") + 1}"
+      text += excuse.source("#{place}").replace(" = ", "=\t")
+      offered.push(excuse)
+      places.push(place)
     }
 
-    var routed = List<Text>(), drafted = List<Text>(), remarks = List<Text>()
-    var needed = Set<Int>()
-    for at, pair in all {
-      if trial.seen.has(pair) { continue }
-      for i, excuse in offered {
-        if excuse.names(drafts[at]) { needed.add(i) }
-      }
+    files.push((file.name, text))
+    options += " --excuses {file.name}"
+  }
 
-      name = "{pair.0}: line {pair.1} -> line {pair.2}"
-      if offered.find_where(excuse => excuse.names(drafts[at])) is some(first) {
-        remarks.push("excused {name}: #{places[first]}")
-      } else {
-        routed.push(routes[at])
-        drafted.push("# missing {name}\n{drafts[at].source("").trim_end()}")
-      }
-    }
-
-    excused_count = remarks.size
+  var routed = List<Text>(), drafted = List<Text>(), remarks = List<Text>()
+  var needed = Set<Int>()
+  for at, pair in all {
+    if trial.seen.has(pair) { continue }
     for i, excuse in offered {
-      if not drafts.any(pair => excuse.names(pair)) {
-        remarks.push("stale excuse at {places[i]}: it names no pair")
-      } else if not needed.has(i) {
-        remarks.push("needless excuse at {places[i]}: tests cover it")
-      }
+      if excuse.names(drafts[at]) { needed.add(i) }
     }
 
-    var code = if remarks.size > excused_count { 4 } else { 0 }
-    if routed.size > 0 { code = 1 }
-    if trial.problem is not none { code = 3 }
-    covered = "{trial.seen.size} of {all.size.with_noun("pair", "pairs")} covered"
-    for (option, blocks) in [("", routed), ("--draft", drafted)] {
-      printed = run_cover(source, trial.source, "", "{options} {option}")
-      expect blocks_in(printed.stdout) == blocks
-      found =
-        printed.stdout.lines().filter(line => line.cut(' ').0 is "excused" | "stale" | "needless")
-      expect found.join("\n") == remarks.join("\n")
-      expect printed.stdout.ends_with(" passed, {covered}, {excused_count} excused\n")
-      expect printed.exit_code == code
+    name = "{pair.0}: line {pair.1} -> line {pair.2}"
+    if offered.find_where(excuse => excuse.names(drafts[at])) is some(first) {
+      remarks.push("excused {name}: #{places[first]}")
+    } else {
+      routed.push(routes[at])
+      drafted.push("# missing {name}\n{drafts[at].source("").trim_end()}")
     }
-  })
+  }
+
+  excused_count = remarks.size
+  for i, excuse in offered {
+    if not drafts.any(pair => excuse.names(pair)) {
+      remarks.push("stale excuse at {places[i]}: it names no pair")
+    } else if not needed.has(i) {
+      remarks.push("needless excuse at {places[i]}: tests cover it")
+    }
+  }
+
+  var code = if remarks.size > excused_count { 4 } else { 0 }
+  if routed.size > 0 { code = 1 }
+  if trial.problem is not none { code = 3 }
+  covered = "{trial.seen.size} of {all.size.with_noun("pair", "pairs")} covered"
+  for (option, blocks) in [("", routed), ("--draft", drafted)] {
+    printed =
+      run_tool("cover p t {options} {option}", files.map(file => (file.0[..], file.1.bytes)))
+    expect blocks_in(printed.stdout) == blocks
+    found =
+      printed.stdout.lines().filter(line => line.cut(' ').0 is "excused" | "stale" | "needless")
+    expect found.join("\n") == remarks.join("\n")
+    expect printed.stdout.ends_with(" passed, {covered}, {excused_count} excused\n")
+    expect printed.exit_code == code
+  }
 }
 
 table Offer | problem: Str {
@@ -991,25 +936,29 @@ table Offer | problem: Str {
   cut_short | ":1: the file ends before this excuse does"
 }
 
+const offer_files: [(Str, [u8])] = [
+  ("p", fees),
+  ("t", "test \"wrong\"\npay(0, 0) == 1\n"),
+  ("good", never_both),
+  ("empty", ""),
+  ("not_text", [u8(0xff)]),
+  ("malformed", "to any\n"),
+  ("cut_short", "excuse fee \"why\"\nfrom global\n"),
+]
+
 test "the first bad file of excuses stops the run, wherever it's given" with scenarios {
   given = [each(Offer.all), each(Offer.all), each(Offer.all)]
   options = given.map(offer => "--excuses {offer.name}").join(" ")
-  with_tool(() => {
-    write_file("good", never_both)
-    write_file("empty", "")
-    write_file("not_text", [u8(0xff)])
-    write_file("malformed", "to any\n")
-    write_file("cut_short", "excuse fee \"why\"\nfrom global\n")
-    printed = run_cover(fees, "test \"wrong\"\npay(0, 0) == 1\n", "", options)
-    if given.first_where(offer => not offer.problem.is_empty()) is some(bad) {
-      expect printed == refusal("{bad.name}{bad.problem}")
-    } else {
-      expect printed.exit_code == 3
-    }
+  printed = run_tool("cover p t {options}", offer_files)
+  if given.first_where(offer => not offer.problem.is_empty()) is some(bad) {
+    expect printed == refusal("{bad.name}{bad.problem}")
+  } else {
+    expect printed.exit_code == 3
+  }
 
-    // The tests' files are read before any of these.
-    expect run_command("cover {options} p mislaid") == refusal("mislaid: no such file or folder")
-  })
+  // The tests' files are read before any of these.
+  expect run_tool("cover {options} p mislaid", offer_files)
+    == refusal("mislaid: no such file or folder")
 }
 
 test "a pasted draft excuses its own pair and no other, even after lines move" (seed: u64)
@@ -1017,21 +966,19 @@ test "a pasted draft excuses its own pair and no other, even after lines move" (
   var rng = random.new(seed)
   source = sketch.source(plain_excuses.repetitive_program(edit rng))
   moved = "# moved\n" + source.replace("\n", "  # a comment\n\n").replace(" = ", "=")
-  with_tool(() => {
-    drafts = blocks_in(run_cover(source, "", "", "--draft").stdout)
-    all = missing_pairs_in(run_cover(moved, "", "", "").stdout)
-    var pasted = List<Text>(), expected = ""
-    for at, (name, from, to) in all {
-      pasted.push(drafts[at].replace(`""`, "\"{at}\""))
-      expected += "excused {name}: line {from} -> line {to}: {at}\n"
-    }
+  drafts = blocks_in(run_cover(source, options: "--draft").stdout)
+  all = missing_pairs_in(run_cover(moved).stdout)
+  var pasted = List<Text>(), expected = ""
+  for at, (name, from, to) in all {
+    pasted.push(drafts[at].replace(`""`, "\"{at}\""))
+    expected += "excused {name}: line {from} -> line {to}: {at}\n"
+  }
 
-    // If a draft named another's pair, it would give the reason in one of these orders.
-    for ordered in [pasted, pasted.reversed()] {
-      printed = run_cover(moved, "", ordered.join("\n"))
-      expect printed.exit_code == 0 and printed.stdout.starts_with(expected)
-    }
-  })
+  // If a draft named another's pair, it would give the reason in one of these orders.
+  for ordered in [pasted, pasted.reversed()] {
+    printed = run_cover(moved, offered: ordered.join("\n"))
+    expect printed.exit_code == 0 and printed.stdout.starts_with(expected)
+  }
 }
 
 const prize = """
@@ -1067,10 +1014,8 @@ test "a setting reaches the thousandth sale" with scenarios {
       pay(2000) == 1000
       pay(2000) == 2000
     """
-  with_tool(() => {
-    expect run_cover(prize, tests, "", "")
-      == CommandResult { stdout: "2 of 2 tests passed, 7 of 7 pairs covered\n" }
-  })
+  expect run_cover(prize, tests)
+    == CommandResult { stdout: "2 of 2 tests passed, 7 of 7 pairs covered\n" }
 }
 
 test "settings take effect in order, whatever their globals are called" with scenarios {
@@ -1085,10 +1030,8 @@ test "settings take effect in order, whatever their globals are called" with sce
       test() == 5
       rate() == -9223372036854775808
     """
-  with_tool(() => {
-    expect run_cover(namesakes, tests, "", "")
-      == CommandResult { stdout: "1 of 1 test passed, 2 of 2 pairs covered\n" }
-  })
+  expect run_cover(namesakes, tests)
+    == CommandResult { stdout: "1 of 1 test passed, 2 of 2 pairs covered\n" }
 }
 
 test "no setting outlasts its test, and a test of only settings passes" with scenarios {
@@ -1101,11 +1044,9 @@ test "no setting outlasts its test, and a test of only settings passes" with sce
       rate() == 2
       rate = 3
     """
-  with_tool(() => {
-    write_file("u", "test \"and so does the next file\"\n  rate() == 2\n")
-    expect run_cover(namesakes, tests, "", "u")
-      == CommandResult { stdout: "3 of 3 tests passed, 2 of 2 pairs covered\n" }
-  })
+  next = "test \"and so does the next file\"\n  rate() == 2\n"
+  expect run_tool("cover p t next", [("p", namesakes), ("t", tests), ("next", next)])
+    == CommandResult { stdout: "3 of 3 tests passed, 2 of 2 pairs covered\n" }
 }
 
 test "a setting neither counts toward --max-steps nor starts the count again" with scenarios {
@@ -1127,10 +1068,8 @@ test "a setting neither counts toward --max-steps nor starts the count again" wi
     1 of 2 tests passed, 2 of 2 pairs covered
 
     """
-  with_tool(() => {
-    expect run_cover(namesakes, tests, "", "--max-steps 2")
-      == CommandResult { exit_code: 3, stdout: expected }
-  })
+  expect run_cover(namesakes, tests, options: "--max-steps 2")
+    == CommandResult { exit_code: 3, stdout: expected }
 }
 
 test "a call after a setting fails at its own line" with scenarios {
@@ -1162,22 +1101,14 @@ test "a call after a setting fails at its own line" with scenarios {
     1 of 2 tests passed, 4 of 7 pairs covered
 
     """
-  with_tool(() => {
-    expect run_cover(prize, tests, "", "") == CommandResult { exit_code: 3, stdout: expected }
-  })
+  expect run_cover(prize, tests) == CommandResult { exit_code: 3, stdout: expected }
 }
 
 test "no test runs if a setting is bad" with scenarios {
-  with_tool(() => {
-    expect run_cover(
-      prize,
-      "test \"would fail\"\n  pay(1) == 2\ntest \"a local\"\n  price = 5\n",
-      "",
-      "",
-    ) == refusal("t:4: there's no global called price")
-    expect run_cover(prize, "# too early\nsales = 999\ntest \"a\"\n  pay(1)\n", "", "")
-      == refusal("t:2: expected 'test' before the first setting")
-    expect run_cover(prize, "test \"a\"\n  pay(1)\n  sales = 998 + 1\n", "", "")
-      == refusal("t:3: expected the end of the line")
-  })
+  expect run_cover(prize, "test \"would fail\"\n  pay(1) == 2\ntest \"a local\"\n  price = 5\n")
+    == refusal("t:4: there's no global called price")
+  expect run_cover(prize, "# too early\nsales = 999\ntest \"a\"\n  pay(1)\n")
+    == refusal("t:2: expected 'test' before the first setting")
+  expect run_cover(prize, "test \"a\"\n  pay(1)\n  sales = 998 + 1\n")
+    == refusal("t:3: expected the end of the line")
 }
