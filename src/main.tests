@@ -455,35 +455,22 @@ test "a reader that goes away ends the tool with 141" with scenarios {
   })
 }
 
-const fees = """
-  entry pay(express, member)
-    fee = 0
-    if express == 0 goto a
-    fee = 900
-  a:
-    if member == 0 goto b
-    if express == 0 goto b
-    fee=fee-400   # members pay less
-  b:
-    return fee
-  end
-  """
+const fees: Str = embed "../examples/fees.routines"
+const fee_tests: Str = embed "../examples/fees.cases"
+const fee_excuse: Str = embed "../examples/fees.excuses"
+
+// These miss the pair of `fee = 900` and `return fee`.
+const fewer_fee_tests = fee_tests.replace("  pay(1, 0) == 900\n", "")
 
 const adder = "entry f(a, b)\n  c = a + b\n  return c\nend\n"
 
 test "an excused pair is no longer missing" with scenarios {
-  tests = "test \"fees\"\n  pay(0, 1) == 0\n  pay(1, 0) == 900\n  pay(1, 1) == 500\n"
-  offered = """
-    excuse fee "express can't be both 0 and not 0"
-      from pay: fee = 0
-      to pay: fee = fee - 400
-    """
   expected = """
     excused fee: line 2 -> line 8: express can't be both 0 and not 0
     1 of 1 test passed, 7 of 8 pairs covered, 1 excused
 
     """
-  expect run_cover(fees, tests, offered) == CommandResult { stdout: expected }
+  expect run_cover(fees, fee_tests, fee_excuse) == CommandResult { stdout: expected }
 }
 
 test "from global, to any and a routine called any, where the first reason wins" with scenarios {
@@ -555,27 +542,10 @@ test "no test runs if the excuses can't be read" with scenarios {
 }
 
 test "an excuse survives moved lines, and is stale once its line is gone" with scenarios {
-  source = """
-    # Lines have moved.
-    entry pay(express, member)
-      spare = 1
-      fee = 0
-      if express == 0 goto a
-      fee = 900
-    a:
-      if member == 0 goto b
-      if express == 0 goto b
-      fee=fee-400   # members pay less
-    b:
-      return fee
-    end
-    """
-  tests = "test \"fees\"\n  pay(0, 1) == 0\n  pay(1, 1) == 500\n"
+  source = "# Lines have moved.\n"
+    + fees.replace("  fee = 0", "  spare = 1\n  fee = 0").replace("fee = fee - 400", "fee=fee-400")
   offered = """
-    excuse fee "express can't be both 0 and not 0"
-      from pay: fee = 0
-      to pay: fee = fee - 400
-
+    {fee_excuse}
     excuse fee "the old price"
       from pay: fee = 800
       to pay: return fee
@@ -583,7 +553,7 @@ test "an excuse survives moved lines, and is stale once its line is gone" with s
   expected = """
     missing fee: line 6 -> line 12
         assign     6  fee = 900
-        true       8  if member == 0 goto b
+        true       8  if member == 0 goto done
         read      12  return fee
 
     excused fee: line 4 -> line 10: express can't be both 0 and not 0
@@ -592,19 +562,20 @@ test "an excuse survives moved lines, and is stale once its line is gone" with s
     1 of 1 test passed, 6 of 8 pairs covered, 1 excused
 
     """
-  expect run_cover(source, tests, offered) == CommandResult { exit_code: 1, stdout: expected }
+  expect run_cover(source, fewer_fee_tests, offered)
+    == CommandResult { exit_code: 1, stdout: expected }
 }
 
 test "an excuse outlives its reason, and to any takes in later reads, as README.md warns"
     with scenarios {
-  changed = fees.replace("  if express == 0 goto b\n", "")
-  tests = "test \"fees\"\n  pay(0, 0) == 0\n  pay(1, 0) == 900\n  pay(1, 1) == 500\n"
+  changed = fees.replace("  if express == 0 goto done\n", "")
+  tests = fee_tests.replace("pay(0, 1)", "pay(0, 0)")
   expected = """
-    excused fee: line 2 -> line 7: express is never both
+    excused fee: line 2 -> line 7: express can't be both 0 and not 0
     1 of 1 test passed, 6 of 7 pairs covered, 1 excused
 
     """
-  expect run_cover(changed, tests, never_both) == CommandResult { stdout: expected }
+  expect run_cover(changed, tests, fee_excuse) == CommandResult { stdout: expected }
 
   offered = "excuse c \"only returned\"\n  from f: c = a + b\n  to any\n"
   expect run_cover(adder.replace("return c", "d = c\nreturn c"), offered: offered).stdout
@@ -700,15 +671,6 @@ test "each copy of an excuse is judged by itself, after the notes" with scenario
   expect printed == CommandResult { exit_code: 4, stdout: expected }
 }
 
-const two_fee_tests = "test \"fees\"\n  pay(0, 1) == 0\n  pay(1, 1) == 500\n"
-const all_fee_tests = two_fee_tests + "  pay(1, 0) == 900\n"
-
-const never_both = """
-  excuse fee "express is never both"
-    from pay: fee = 0
-    to pay: fee = fee - 400
-  """
-
 test "files of excuses add up, and the first that's given has the reason" with scenarios {
   later = """
     excuse fee "said again"
@@ -719,15 +681,15 @@ test "files of excuses add up, and the first that's given has the reason" with s
       to pay: return fee
     """
   expected = """
-    excused fee: line 2 -> line 8: express is never both
+    excused fee: line 2 -> line 8: express can't be both 0 and not 0
     excused fee: line 4 -> line 10: tested by hand
     1 of 1 test passed, 6 of 8 pairs covered, 2 excused
 
     """
   printed = run_tool("cover p t --excuses z --excuses a", [
     ("p", fees),
-    ("t", two_fee_tests),
-    ("z", never_both),
+    ("t", fewer_fee_tests),
+    ("z", fee_excuse),
     ("a", later),
   ])
   expect printed == CommandResult { stdout: expected }
@@ -735,7 +697,7 @@ test "files of excuses add up, and the first that's given has the reason" with s
 
 test "an unneeded excuse is named by its own file, as often as that's given" with scenarios {
   expected = """
-    excused fee: line 2 -> line 8: express is never both
+    excused fee: line 2 -> line 8: express can't be both 0 and not 0
     stale excuse at old:3: it names no pair
     needless excuse at new:1: tests cover it
     stale excuse at old:3: it names no pair
@@ -744,10 +706,10 @@ test "an unneeded excuse is named by its own file, as often as that's given" wit
     """
   printed = run_tool("cover --excuses old p t --excuses empty --excuses new --excuses old", [
     ("p", fees),
-    ("t", all_fee_tests),
+    ("t", fee_tests),
     ("old", "# from last year\n\nexcuse tax \"gone\"\n  from global\n  to any\n"),
     ("empty", ""),
-    ("new", "excuse fee \"by hand\"\n  from pay: fee = 900\n  to any\n{never_both}"),
+    ("new", "excuse fee \"by hand\"\n  from pay: fee = 900\n  to any\n{fee_excuse}"),
   ])
   expect printed == CommandResult { exit_code: 4, stdout: expected }
 }
@@ -755,18 +717,19 @@ test "an unneeded excuse is named by its own file, as often as that's given" wit
 test "a file of excuses that's missing is refused, though a good one follows" with scenarios {
   printed = run_tool("cover p t --excuses mislaid --excuses e", [
     ("p", fees),
-    ("t", all_fee_tests),
-    ("e", never_both),
+    ("t", fee_tests),
+    ("e", fee_excuse),
   ])
   expect printed == refusal("mislaid: no such file or folder")
 }
 
 test "an excuse can't run on into the next file" with scenarios {
+  lines = fee_excuse.lines()
   printed = run_tool("cover p t --excuses top --excuses rest", [
     ("p", fees),
-    ("t", all_fee_tests),
-    ("top", "excuse fee \"express is never both\"\n  from pay: fee = 0\n"),
-    ("rest", "  to pay: fee = fee - 400\n"),
+    ("t", fee_tests),
+    ("top", "{lines[0]}\n{lines[1]}\n"),
+    ("rest", "{lines[2]}\n"),
   ])
   expect printed == refusal("top:1: the file ends before this excuse does")
 }
@@ -939,7 +902,7 @@ table Offer | problem: Str {
 const offer_files: [(Str, [u8])] = [
   ("p", fees),
   ("t", "test \"wrong\"\npay(0, 0) == 1\n"),
-  ("good", never_both),
+  ("good", fee_excuse),
   ("empty", ""),
   ("not_text", [u8(0xff)]),
   ("malformed", "to any\n"),

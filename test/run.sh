@@ -34,6 +34,7 @@ head -n 4 out > drafted
 expect_exit 2 cover_fees --excuses drafted
 expect_text err 'drafted:2: an excuse needs a reason'
 sed "s/\"\"/\"express can't be both 0 and not 0\"/" drafted > fees.excuses
+tail -n 3 fees.excuses | cmp - "$examples/fees.excuses"
 expect_exit 0 cover_fees --excuses fees.excuses
 expect_text out "excused fee: line 2 -> line 8: express can't be both 0 and not 0"
 expect_text out '1 of 1 test passed, 7 of 8 pairs covered, 1 excused'
