@@ -1,7 +1,7 @@
 // These tests run the real main on a simulated machine.
 import random
 import server/scenarios { CommandResult, run_command, start_command }
-import ./plain_excuses { PlainExcuse }
+import ./plain_excuses
 import ./plain_machine
 import ./plain_pairs { LinePair }
 import ./sketch
@@ -820,6 +820,12 @@ fn blocks_in(output: Str) -> List<Text> {
   blocks
 }
 
+// Returns the lines that are about excuses.
+fn remarks_in(output: Str) -> List<Text> {
+  remarks = output.lines().filter(line => line.cut(' ').0 is "excused" | "stale" | "needless")
+  remarks.map(line => Text(line))
+}
+
 test "cover agrees with the model on random excuses in several files" (seed: u64) with scenarios {
   var rng = random.new(seed)
   statements = plain_excuses.repetitive_program(edit rng)
@@ -833,60 +839,21 @@ test "cover agrees with the model on random excuses in several files" (seed: u64
 
   drafts = all.map(pair => plain_excuses.draft(statements, pair))
   given = plain_excuses.random_files(plain_excuses.random_excuses(drafts, edit rng), edit rng)
-  var offered = List<PlainExcuse>(), places = List<Text>(), options = "--max-steps 150"
-  var files: List<(Text, Text)> = [("p", source), ("t", trial.source)]
+  var files: List<(Str, [u8])> = [("p", source), ("t", trial.source)], options = "--max-steps 150"
   for file in given {
-    var text = ""
-    for excuse in file.excuses {
-      place = "{file.name}:{text.count("\n") + 1}"
-      text += excuse.source("#{place}").replace(" = ", "=\t")
-      offered.push(excuse)
-      places.push(place)
-    }
-
-    files.push((file.name, text))
+    files.push((file.name, file.source))
     options += " --excuses {file.name}"
   }
 
-  var routed = List<Text>(), drafted = List<Text>(), remarks = List<Text>()
-  var needed = Set<Int>()
-  for at, pair in all {
-    if trial.seen.has(pair) { continue }
-    for i, excuse in offered {
-      if excuse.names(drafts[at]) { needed.add(i) }
-    }
-
-    name = "{pair.0}: line {pair.1} -> line {pair.2}"
-    if offered.find_where(excuse => excuse.names(drafts[at])) is some(first) {
-      remarks.push("excused {name}: #{places[first]}")
-    } else {
-      routed.push(routes[at])
-      drafted.push("# missing {name}\n{drafts[at].source("").trim_end()}")
-    }
-  }
-
-  excused_count = remarks.size
-  for i, excuse in offered {
-    if not drafts.any(pair => excuse.names(pair)) {
-      remarks.push("stale excuse at {places[i]}: it names no pair")
-    } else if not needed.has(i) {
-      remarks.push("needless excuse at {places[i]}: tests cover it")
-    }
-  }
-
-  var code = if remarks.size > excused_count { 4 } else { 0 }
-  if routed.size > 0 { code = 1 }
-  if trial.problem is not none { code = 3 }
+  expected = plain_excuses.judge(statements, all, trial, given)
+  missing_routes = expected.missing.map(at => Text(routes[at]))
   covered = "{trial.seen.size} of {all.size.with_noun("pair", "pairs")} covered"
-  for (option, blocks) in [("", routed), ("--draft", drafted)] {
-    printed =
-      run_tool("cover p t {options} {option}", files.map(file => (file.0[..], file.1.bytes)))
+  for (option, blocks) in [("", missing_routes), ("--draft", expected.drafts)] {
+    printed = run_tool("cover p t {options} {option}", files)
     expect blocks_in(printed.stdout) == blocks
-    found =
-      printed.stdout.lines().filter(line => line.cut(' ').0 is "excused" | "stale" | "needless")
-    expect found.join("\n") == remarks.join("\n")
-    expect printed.stdout.ends_with(" passed, {covered}, {excused_count} excused\n")
-    expect printed.exit_code == code
+    expect remarks_in(printed.stdout) == expected.excused + expected.unneeded
+    expect printed.stdout.ends_with(" passed, {covered}, {expected.excused.size} excused\n")
+    expect printed.exit_code == expected.exit_code
   }
 }
 

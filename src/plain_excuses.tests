@@ -1,6 +1,7 @@
-// A slow model of excuses, from the ticket's words. It has no index, and compares statements where
-// the real code compares their text.
+// A slow model of the rules for excuses in README.md. It has no index, and compares statements
+// where the real code compares their text.
 import random { Rng }
+import ./plain_machine { Trial }
 import ./plain_pairs { LinePair }
 import ./sketch { Statement, line_of }
 
@@ -69,7 +70,18 @@ pub fn random_excuses(drafts: [PlainExcuse], edit rng: Rng) -> List<PlainExcuse>
   })
 }
 
-pub data PlainFile { name: Text, excuses: List<PlainExcuse> = [] }
+// `place` is the excuse's file and first line, as in "e0:4".
+pub data Filed { excuse: PlainExcuse, place: Text, reason: Text }
+
+pub data PlainFile { name: Text, source: Text = "", excuses: List<Filed> = [] }
+
+// Each excuse gets a reason of its own, and is spaced differently from the program.
+fn PlainFile.add(edit self, excuse: PlainExcuse) {
+  place = "{@name}:{@source.count("\n") + 1}"
+  reason = "#{place}"
+  @source += excuse.source(reason).replace(" = ", "=\t")
+  @excuses.push(Filed { excuse, place, reason })
+}
 
 // Deals the excuses into files, and returns those in the order in which they're to be given. A file
 // may be empty, or given more than once.
@@ -77,10 +89,55 @@ pub fn random_files(excuses: [PlainExcuse], edit rng: Rng) -> List<PlainFile> {
   var files = List.filled_by(rng.between(1, 4), at => PlainFile { name: "e{at}" })
   for excuse in excuses {
     at = rng.below(files.size)
-    files[at].excuses.push(excuse)
+    files[at].add(excuse)
   }
 
   while rng.chance(0.3) { files.push(files[rng.below(files.size)]) }
   rng.shuffle(edit files)
   files
+}
+
+// What `cover` should say of a test and some files of excuses.
+pub data Judgment {
+  missing: List<Int> = [],    // These are the pairs' positions.
+  drafts: List<Text> = [],    // There's one for each missing pair.
+  excused: List<Text> = [],   // These are the `excused` lines.
+  unneeded: List<Text> = [],  // These are the `stale` and `needless` lines.
+  exit_code: Int = 0,
+}
+
+// `pairs` has all of the program's pairs, in the order in which they're reported.
+pub fn judge(
+  statements: [Statement],
+  pairs: [LinePair],
+  trial: Trial,
+  files: [PlainFile],
+) -> Judgment {
+  offered = files.flat_map(file => file.excuses)
+  drafts = pairs.map(pair => draft(statements, pair))
+  var judgment = Judgment {}, uncovered = List<PlainExcuse>()
+  for at, pair in pairs {
+    if trial.seen.has(pair) { continue }
+    uncovered.push(drafts[at])
+    name = "{pair.0}: line {pair.1} -> line {pair.2}"
+    if offered.first_where(filed => filed.excuse.names(drafts[at])) is some(first) {
+      judgment.excused.push("excused {name}: {first.reason}")
+    } else {
+      judgment.missing.push(at)
+      judgment.drafts.push("# missing {name}\n{drafts[at].source("").trim_end()}")
+    }
+  }
+
+  for filed in offered {
+    if not drafts.any(pair => filed.excuse.names(pair)) {
+      judgment.unneeded.push("stale excuse at {filed.place}: it names no pair")
+    } else if not uncovered.any(pair => filed.excuse.names(pair)) {
+      judgment.unneeded.push("needless excuse at {filed.place}: tests cover it")
+    }
+  }
+
+  if not judgment.unneeded.is_empty() { judgment.exit_code = 4 }
+  if not judgment.missing.is_empty() { judgment.exit_code = 1 }
+  if trial.problem is not none { judgment.exit_code = 3 }
+  judgment
 }
