@@ -1,26 +1,26 @@
-// These tests run the real main on a simulated machine.
+// Runs the real main on a simulated machine. The tests that do so are in end_to_end/, by topic.
 import random
 import server/scenarios { CommandResult, run_command, start_command }
 import ./plain_excuses
 import ./plain_machine
 import ./plain_pairs { LinePair }
 import ./sketch
-
-const checkout: Str = embed "../examples/checkout.routines"
-const checkout_tests: Str = embed "../examples/checkout.cases"
+import ./end_to_end/samples {
+  adder, checkout, fee_excuse, fee_tests, fees, fewer_fee_tests, repeats,
+}
 
 // Runs the command on a new machine that has only these files, each a name and its contents.
-fn run_tool(arguments: Str, files: [(Str, [u8])] = []) -> CommandResult {
+pub fn run_tool(arguments: Str, files: [(Str, [u8])] = []) -> CommandResult {
   var printed = CommandResult {}
   scenarios.run(main, autostart: false, files: files, () => { printed = run_command(arguments) })
   printed
 }
 
 // In what this prints, the program's file is called p.
-fn run_list(source: Str) -> CommandResult { run_tool("list p", [("p", source)]) }
+pub fn run_list(source: Str) -> CommandResult { run_tool("list p", [("p", source)]) }
 
 // The program's file is called p, the tests' t and the excuses' e.
-fn run_cover(
+pub fn run_cover(
   source: Str,
   tests: Str = "",
   offered: Str? = none,
@@ -35,311 +35,8 @@ fn run_cover(
   run_tool("{arguments} {options}", files)
 }
 
-test "list prints every pair" with scenarios {
-  expected = """
-    discount: line 4 -> line 20
-    discount: line 6 -> line 20
-    discount: line 15 -> line 20
-    price: line 3 -> line 9
-    is_member: line 3 -> line 5
-    coupon: line 3 -> line 8
-    amount: line 9 -> line 10
-    coupon: line 13 -> line 14
-    price: line 19 -> line 20
-    price: line 19 -> line 22
-    saving: line 20 -> line 21
-    saving: line 21 -> line 22
-    amount: line 22 -> line 23
-    13 pairs
-
-    """
-  expect run_list(checkout) == CommandResult { stdout: expected }
-}
-
-test "list names the lines that no test can get to" with scenarios {
-  expect run_list("entry f(x)\nreturn x\nx = x + 1\nend\nroutine unused(y)\nend\n").stdout
-    == "x: line 1 -> line 2\nleft out, since no test can get there: lines 3, 5\n1 pair\n"
-}
-
-test "cover names them too, even if they only read, and still exits with 0" with scenarios {
-  source = """
-    entry f(x)
-      return x
-      if x < 0 goto last
-      f(x)
-      f(1)
-    last:
-      return x
-    end
-    """
-  expected = """
-    left out, since no test can get there: lines 3, 4, 7
-    1 of 1 test passed, 1 of 1 pair covered
-
-    """
-  expect run_cover(source, "test \"a\"\nf(1) == 1\n") == CommandResult { stdout: expected }
-}
-
-test "the lines that are left out come after the failures and the missing pairs" with scenarios {
-  expected = """
-    failed "a" at t:2: line 2 divides by zero
-    missing x: line 2 -> line 3
-        assign     2  x = 1 / 0
-        read       3  return x
-
-    left out, since no test can get there: line 4
-    0 of 1 test passed, 0 of 1 pair covered
-
-    """
-  expect run_cover("entry f()\nx = 1 / 0\nreturn x\nx = 2\nend\n", "test \"a\"\nf()\n")
-    == CommandResult { exit_code: 3, stdout: expected }
-}
-
-test "a call that never returns isn't said to be out of a test's reach" with scenarios {
-  expected = """
-    failed "a" at t:2: line 2 would exceed --max-steps
-    left out, since no test can get there: line 3
-    never assigns, since its call can't return: line 2
-    0 of 1 test passed, 1 of 1 pair covered
-
-    """
-  expect run_cover(
-    "entry f(n)\nx = f(n)\nreturn x\nend\n",
-    "test \"a\"\nf(1)\n",
-    options: "--max-steps 9",
-  ) == CommandResult { exit_code: 3, stdout: expected }
-}
-
-test "a discount that's assigned to a misspelled name is unread" with scenarios {
-  expected = "unread discont: line 6\n2 of 2 tests passed, 12 of 12 pairs covered\n"
-  typo = checkout.replace("discount = 10", "discont = 10")
-  expect run_cover(typo, checkout_tests) == CommandResult { stdout: expected }
-}
-
-test "unused parameters and overwritten values are unread, in the order of the pairs"
-    with scenarios {
-  source = """
-    global rate = 0
-    entry pay(price, member, coupon)
-      total = 0
-      rate = 10
-      reset()
-      total = price - rate
-      return total
-    end
-    routine reset()
-      rate = 0
-    end
-    """
-  expected = """
-    rate: line 10 -> line 6
-    price: line 2 -> line 6
-    total: line 6 -> line 7
-    unread rate: line 4
-    unread member: line 2
-    unread coupon: line 2
-    unread total: line 3
-    3 pairs
-
-    """
-  expect run_list(source) == CommandResult { stdout: expected }
-}
-
-test "a global line is never unread, and nor is an assignment that has a pair" with scenarios {
-  source = """
-    global saved = 0
-    global spare = 7
-    entry keep(n)
-      saved = n
-    end
-    entry fetch(twice)
-      x = 1
-      if twice == 0 goto done
-      x = saved
-    done:
-      return x
-    end
-    """
-  expected = """
-    saved: line 1 -> line 9
-    saved: line 4 -> line 9
-    n: line 3 -> line 4
-    twice: line 6 -> line 8
-    x: line 7 -> line 11
-    x: line 9 -> line 11
-    6 pairs
-
-    """
-  expect run_list(source) == CommandResult { stdout: expected }
-}
-
-test "a read that no test can get to doesn't count, and no assignment is named twice"
-    with scenarios {
-  source = """
-    entry f(n)
-      y = 1
-      x = spin(n)
-      z = y
-      return x
-    end
-    routine spin(k)
-    again:
-      goto again
-    end
-    routine old(m)
-    end
-    """
-  expected = """
-    n: line 1 -> line 3
-    unread y: line 2
-    unread k: line 7
-    left out, since no test can get there: lines 4, 5, 11
-    never assigns, since its call can't return: line 3
-    1 pair
-
-    """
-  expect run_list(source) == CommandResult { stdout: expected }
-}
-
-test "unread lines follow the routes, and a pair that's only missing isn't one" with scenarios {
-  source = """
-    entry f(a)
-      x = 1
-      x = g(a)
-      status = g(0)
-      if a == 0 goto done
-      x = 3
-    done:
-      return x
-    end
-    routine g(b)
-      x = b
-      return b
-    end
-    """
-  expected = """
-    missing x: line 6 -> line 8
-        assign     6  x = 3
-        read       8  return x
-    
-    unread x: line 2
-    unread status: line 4
-    unread x: line 11
-    1 of 1 test passed, 5 of 6 pairs covered
-
-    """
-  expect run_cover(source, "test \"zero\"\n  f(0) == 0\n")
-    == CommandResult { exit_code: 1, stdout: expected }
-}
-
-test "tests of every branch still miss the member's discount" with scenarios {
-  expected = """
-    missing discount: line 6 -> line 20
-        assign     6  discount = 10
-        pass       8  redeem(coupon)
-        enter      9  amount = total(price)
-        read      20  saving = price * discount
-      to pass redeem:
-        true      14  if coupon != 2027 goto done
-        return    17  end
-
-    2 of 2 tests passed, 12 of 13 pairs covered
-
-    """
-  expect run_cover(checkout, checkout_tests) == CommandResult { exit_code: 1, stdout: expected }
-}
-
-test "a test in a second file covers the last pair" with scenarios {
-  more = "test \"a member with no coupon\"\ncheckout(2000, 1, 0) == 1800\n"
-  expect run_tool("cover p t more", [("p", checkout), ("t", checkout_tests), ("more", more)])
-    == CommandResult { stdout: "3 of 3 tests passed, 13 of 13 pairs covered\n" }
-}
-
-test "each kind of failure is reported, and the other tests still run" with scenarios {
-  source = """
-    entry divide(a, b)
-      c = a / b
-    end
-    entry spin()
-    again:
-      goto again
-    end
-    entry early()
-      x = x
-    end
-    """
-  tests = """
-    test "wrong\u{1b}"
-      divide(1, 1) == 1
-    test "zero"
-      divide(1, 0)
-    test "large"
-      divide(-9223372036854775808, -1)
-    test "endless"
-      spin()
-    test "early"
-      early()
-    test "fine"
-      divide(1, 1) == 0
-    """
-  expected = """
-    failed "wrong\u{fffd}" at t:2: expected 1, but got 0
-    failed "zero" at t:4: line 2 divides by zero
-    failed "large" at t:6: line 2 overflows 64 bits
-    failed "endless" at t:8: line 6 would exceed --max-steps
-    failed "early" at t:10: line 9 reads x before it's assigned
-    unread c: line 2
-    unread x: line 9
-    1 of 6 tests passed, 2 of 2 pairs covered
-
-    """
-  expect run_cover(source, tests, options: "--max-steps 100")
-    == CommandResult { exit_code: 3, stdout: expected }
-}
-
-test "a wrong result fails where 0 or a negative number was expected" with scenarios {
-  tests = """
-    test "zero"
-      f(1) == 0
-    test "negative"
-      f(1) == -1
-    test "right"
-      f(0) == 0
-      f(-1) == -1
-    """
-  expected = """
-    failed "zero" at t:2: expected 0, but got 1
-    failed "negative" at t:4: expected -1, but got 1
-    1 of 3 tests passed, 1 of 1 pair covered
-
-    """
-  expect run_cover("entry f(a)\n  return a\nend\n", tests)
-    == CommandResult { exit_code: 3, stdout: expected }
-}
-
-test "--max-stack counts each call and each of its locals" with scenarios {
-  // checkout has four locals, and total has three.
-  expect run_cover(checkout, checkout_tests, options: "--max-stack 9").exit_code == 1
-  short = run_cover(checkout, checkout_tests, options: "--max-stack 8")
-  expect short.exit_code == 3 and short.stdout.count(": line 9 would exceed --max-stack\n") == 2
-}
-
-test "a failure in one file doesn't stop the tests of the next" with scenarios {
-  expected = """
-    failed "first" at early:2: expected 1, but got 2000
-    failed "last" at late:4: expected 2, but got 2000
-    3 of 5 tests passed, 13 of 13 pairs covered
-
-    """
-  member = "test \"member\"\ncheckout(2000, 1, 0) == 1800\n"
-  printed = run_tool("cover p early empty t late", [
-    ("p", checkout),
-    ("early", "test \"first\"\ncheckout(2000, 0, 0) == 1\n"),
-    ("empty", ""),
-    ("t", checkout_tests),
-    ("late", "{member}test \"last\"\ncheckout(2000, 0, 0) == 2\n"),
-  ])
-  expect printed == CommandResult { exit_code: 3, stdout: expected }
+pub fn refusal(message: Str) -> CommandResult {
+  CommandResult { exit_code: 2, stderr: "defuse: {message}\n" }
 }
 
 // Returns the place of each failure that `cover` printed, as "file:2:".
@@ -396,57 +93,6 @@ test "cover agrees with the models on random tests in several files" (seed: u64)
   expect printed.exit_code == if failures.size > 0 { 3 } else if missing.size > 0 { 1 } else { 0 }
 }
 
-fn refusal(message: Str) -> CommandResult {
-  CommandResult { exit_code: 2, stderr: "defuse: {message}\n" }
-}
-
-test "a program that can't be read is refused" with scenarios {
-  expect run_list("entry f()\n  goto nowhere\nend\n")
-    == refusal("p:2: this routine has no label called nowhere")
-  expect run_tool("list binary", [("binary", [u8(0xff)])]) == refusal("binary: it isn't UTF-8 text")
-  expect run_tool("list absent") == refusal("absent: no such file or folder")
-  expect run_tool("list").exit_code == 2
-}
-
-test "no test runs unless every file and option is valid" with scenarios {
-  bad = "test \"a\"\ncheckout(1)\n"
-  expect run_tool("cover p t bad", [("p", checkout), ("t", checkout_tests), ("bad", bad)])
-    == refusal("bad:2: checkout takes 3 arguments, not 1")
-  expect run_tool("cover p absent", [("p", checkout)]) == refusal("absent: no such file or folder")
-  expect run_tool("cover p", [("p", checkout)]).exit_code == 2
-  expect run_cover(checkout, checkout_tests, options: "--max-steps 0").exit_code == 2
-  expect run_cover(checkout, checkout_tests, options: "--max-stack 0").exit_code == 2
-}
-
-test "a carriage return after a comment doesn't hide the call that follows it" with scenarios {
-  mixed = "test \"member\"\ncheckout(2000, 1, 0)  # first\rcheckout(1, 0, 0) == 2\n"
-  expect run_tool("cover p t mixed", [("p", checkout), ("t", checkout_tests), ("mixed", mixed)])
-    == refusal("mixed:2: a line has to end with LF or CR LF, not CR alone")
-}
-
-fn hidden_break(place: Str, code: Str) -> CommandResult {
-  refusal("{place}: a line has to end with LF or CR LF, not {code}")
-}
-
-test "a rare line break in a comment doesn't hide a check, a statement or an excuse"
-    with scenarios {
-  source = "entry f(a)\n  return a\nend\n"
-  expect run_cover(source, "test \"two checks\"\n  f(1) == 1 # c\u{2028}  f(1) == 2\n")
-    == hidden_break("t:2", "U+2028")
-  expect run_cover(source, offered: "# gone\u{85}excuse x \"why\"\u{85}from global\u{85}to any\n")
-    == hidden_break("e:1", "U+0085")
-
-  expect run_list("entry f(a)\n  # then double it\u{c}  a = a * 2\n  return a\nend\n")
-    == hidden_break("p:2", "U+000C")
-}
-
-test "a rare line break at the start or the end of a line isn't inside it" with scenarios {
-  source = "\u{c}\nentry f(a)\n  return a\nend\n"
-  tests = "test \"ends of lines\" # a\u{2028}\n  f(1) == 1 # b\u{85}\n"
-  expect run_cover(source, tests, "# none yet\u{2029}\n# nor here\u{b}\n")
-    == CommandResult { stdout: "1 of 1 test passed, 1 of 1 pair covered, 0 excused\n" }
-}
-
 test "a reader that goes away ends the tool with 141" with scenarios {
   scenarios.run(main, autostart: false, files: [("p", checkout)], () => {
     process = start_command("list p")
@@ -454,15 +100,6 @@ test "a reader that goes away ends the tool with 141" with scenarios {
     expect process.wait_for_exit(1m) == 141
   })
 }
-
-const fees: Str = embed "../examples/fees.routines"
-const fee_tests: Str = embed "../examples/fees.cases"
-const fee_excuse: Str = embed "../examples/fees.excuses"
-
-// These miss the pair of `fee = 900` and `return fee`.
-const fewer_fee_tests = fee_tests.replace("  pay(1, 0) == 900\n", "")
-
-const adder = "entry f(a, b)\n  c = a + b\n  return c\nend\n"
 
 test "an excused pair is no longer missing" with scenarios {
   expected = """
@@ -581,19 +218,6 @@ test "an excuse outlives its reason, and to any takes in later reads, as README.
   expect run_cover(adder.replace("return c", "d = c\nreturn c"), offered: offered).stdout
     .contains("excused c: line 2 -> line 3: only returned\nexcused c: line 2 -> line 4: only")
 }
-
-const repeats = """
-  global g = 7
-  entry f(a, x)
-    if a == 0 goto one
-    x = x + g
-  one:
-    if a == 1 goto two
-    x=x+g  # again
-  two:
-    return x
-  end
-  """
 
 test "stale and needless excuses are named in file order, and the exit code is 4" with scenarios {
   tests = "test \"one\"\n  f(1, 1) == 8\n  f(0, 1) == 8\n"
@@ -857,6 +481,7 @@ test "cover agrees with the model on random excuses in several files" (seed: u64
   }
 }
 
+// A file of excuses, and what it's refused with after its name.
 table Offer | problem: Str {
   good      | ""
   empty     | ""
@@ -923,6 +548,7 @@ const prize = """
   end
   """
 
+// Each global has the name of an entry, and one has the word that starts a test.
 const namesakes = """
   global test = 1
   global rate = 2
