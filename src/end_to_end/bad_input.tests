@@ -50,3 +50,16 @@ test "a rare line break at the start or the end of a line isn't inside it" {
   expect run_cover(source, tests, "# none yet\u{2029}\n# nor here\u{b}\n")
     == CommandResult { stdout: "1 of 1 test passed, 1 of 1 pair covered, 0 excused\n" }
 }
+
+test "U+2028 isn't whitespace beside a CR, and a no-break space isn't beside a rare break" {
+  source = "entry f(a)\n  return a\nend\n"
+  expect run_cover(source, "test \"a\"\n  f(1) == 1 # c\r\u{2028}\n")
+    == hidden_break("t:2", "CR alone")
+  expect run_cover(source, "test \"a\"\n  f(1) == 1\n", "# none yet\u{2029}\u{a0}\n")
+    == hidden_break("e:1", "U+2029")
+}
+
+test "a read of a misspelled name is refused" {
+  expect run_list("entry pay(price)\n  total = price - discont\n  return total\nend\n")
+    == refusal("p:2: discont is never assigned")
+}

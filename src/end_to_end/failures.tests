@@ -91,3 +91,58 @@ test "a failure in one file doesn't stop the tests of the next" {
   ])
   expect printed == CommandResult { exit_code: 3, stdout: expected }
 }
+
+test "division rounds toward zero, and fails only for zero or an overflow" {
+  source = """
+    entry quot(a, b)
+      c = a / b
+      return c
+    end
+    entry rem(a, b)
+      c = a % b
+      return c
+    end
+    """
+  tests = """
+    test "signs"
+      quot(-7, 2) == -3
+      rem(-7, 2) == -1
+      rem(7, -2) == 1
+      rem(-9223372036854775808, -1) == 0
+    test "zero"
+      rem(1, 0)
+    test "large"
+      quot(-9223372036854775808, -1)
+    """
+  expected = """
+    failed "zero" at t:7: line 6 divides by zero
+    failed "large" at t:9: line 2 overflows 64 bits
+    1 of 3 tests passed, 6 of 6 pairs covered
+
+    """
+  expect run_cover(source, tests) == CommandResult { exit_code: 3, stdout: expected }
+}
+
+test "a test that fills the stack leaves the next one all of it" {
+  source = """
+    entry down(n)
+      if n == 0 goto done
+      n = n - 1
+      down(n)
+    done:
+    end
+    """
+  tests = """
+    test "one too deep"
+      down(3)
+    test "just fits"
+      down(2) == 0
+    """
+  expected = """
+    failed "one too deep" at t:2: line 4 would exceed --max-stack
+    1 of 2 tests passed, 3 of 3 pairs covered
+
+    """
+  expect run_cover(source, tests, options: "--max-stack 6")
+    == CommandResult { exit_code: 3, stdout: expected }
+}
