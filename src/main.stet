@@ -154,7 +154,7 @@ fn cover(program_file: cli.File, test_files: [cli.File], options: CoverOptions) 
     }
   }
 
-  claim if succeeds { run_tests returned _ and report.missing returned _ }
+  claim if succeeds { run_tests returned _ and report.cover returned _ }
   claim if succeeds { (result == exit_test_failed) == machine.run failed _ }
 
   // The excuses are judged once the tests have run, and the exit code comes from that.
@@ -179,14 +179,12 @@ fn cover(program_file: cli.File, test_files: [cli.File], options: CoverOptions) 
   table = Pairs.new(assembled, edit finder)
   var seen = Coverage.new(table, assembled.reads.size), code = exit_ok
   limits = Limits { max_steps: options.max_steps, max_stack: options.max_stack }
+  style = report.Style { as_drafts: options.draft, counts_excused: not options.excuses.is_empty() }
   io.with_stdout(add => {
     failed_count = run_tests(assembled, suites, limits, edit seen, add)
     audited = Audit.new(assembled, seen, offered)
-    report.missing(assembled, audited, options.draft, edit finder, add)
-    report.unneeded(audited, add)
-    test_count = suites.sum(file => file.tests.size)
-    shows_excused = not options.excuses.is_empty()
-    add(report.totals(test_count, failed_count, audited, shows_excused))
+    tally = report.Tally { test_count: suites.sum(file => file.tests.size), failed_count }
+    report.cover(assembled, audited, tally, style, edit finder, add)
     code = exit_code(failed_count, audited)
   })
 

@@ -1,4 +1,4 @@
-// Writes what the commands print.
+// Words the commands' reports, and puts their parts in order. To print is to pass text to `add`.
 import io
 import printf
 import ./audit { Audit }
@@ -11,113 +11,26 @@ import ./route_text
 import ./routes { Route }
 import ./search { Search }
 
+// How many tests ran, and how many of those failed.
+pub data Tally { test_count: Int = 0, failed_count: Int = 0 }
+
+pub data Style {
+  as_drafts: Bool = false,       // A missing pair gets a draft in place of its route.
+  counts_excused: Bool = false,  // The totals say how many pairs are excused, even if none is.
+}
+
+// Prints all of `list`'s report.
 pub fn list(program: Program, pairs: Pairs, is_reachable: [Bool], add: fn([u8]) fails io.Error) {
   proved require every pair in pairs.all { pair.has_one_variable(program) }
   proved require program.is_well_formed() and pairs.has_true_rows(program)
-  claim if succeeds { notes(program, pairs, is_reachable) returned _ }
+  claim if succeeds { print_unpaired(program, pairs, is_reachable) returned _ }
 
   for pair in pairs.all { add("{describe(program, pair)}\n") }
-  notes(program, pairs, is_reachable, add)
+  print_unpaired(program, pairs, is_reachable, add)
   add("{pairs.all.size.with_noun("pair", "pairs")}\n")
 }
 
-spec fn is_missing(audit: Audit, pair: Pair) -> Bool {
-  any bit, listed in audit.coverage.pairs.all { listed == pair and audit.standing(bit) is :missing }
-}
-
-pub fn missing(
-  program: Program,
-  audit: Audit,
-  as_drafts: Bool,
-  edit search: Search,
-  add: fn([u8]) fails io.Error,
-) {
-  proved require identical(search.program, program) and audit.coverage.pairs.has_true_rows(program)
-  proved require every pair in audit.coverage.pairs.all { pair.has_one_variable(program) }
-
-  // Each missing pair gets a route or a draft, each excused one gets its line, and no other does.
-  claim before write_missing(_, pair, _, _) { not as_drafts and is_missing(audit, pair) }
-  claim before draft(_, pair) { as_drafts and is_missing(audit, pair) }
-  claim before excused_line(_, pair, reason) {
-    any bit, listed in audit.coverage.pairs.all {
-      listed == pair
-        and audit.standing(bit) is :excused(first)
-        and audit.excuses.get(first)?.reason == reason
-    }
-  }
-
-  claim if succeeds {
-    every bit, listed in audit.coverage.pairs.all {
-      match audit.standing(bit) {
-        :covered => true
-        :excused(_) => excused_line(pair: listed) called
-        :missing => write_missing(pair: listed) called or draft(pair: listed) called
-      }
-    }
-  }
-
-  claim if succeeds {
-    notes(program, audit.coverage.pairs, old search.is_reachable) returned _
-  }
-
-  if as_drafts {
-    each_draft(program, audit, add)
-  } else {
-    each_route(program, audit, edit search, add)
-  }
-
-  for bit, pair in audit.coverage.pairs.all {
-    if audit.standing(bit) is :excused(first) {
-      add(excused_line(program, pair, audit.excuses[first].reason))
-    }
-  }
-
-  notes(program, audit.coverage.pairs, search.is_reachable, add)
-}
-
-fn each_route(program: Program, audit: Audit, edit search: Search, add: fn([u8]) fails io.Error) {
-  proved require identical(search.program, program)
-
-  var text = ""
-  for bit, pair in audit.coverage.pairs.all {
-    if audit.standing(bit) is not :missing { continue }
-    if search.source != pair.assignment { search.from(pair.assignment) }
-
-    text.clear()
-    write_missing(program, pair, search.route_to(pair.read), edit text)
-    add(text)
-  }
-}
-
-fn each_draft(program: Program, audit: Audit, add: fn([u8]) fails io.Error) {
-  proved require every pair in audit.coverage.pairs.all { pair.has_one_variable(program) }
-
-  index = LineIndex.new(program)
-  for bit, pair in audit.coverage.pairs.all {
-    if audit.standing(bit) is :missing { add(draft(index, pair)) }
-  }
-}
-
-fn draft(index: LineIndex, pair: Pair) -> Text {
-  proved require pair.has_one_variable(index.program)
-
-  "# missing {describe(index.program, pair)}\n{excuses.draft(excuses.subject_of(index, pair))}\n"
-}
-
-fn excused_line(program: Program, pair: Pair, reason: Str) -> Text {
-  proved require pair.has_one_variable(program)
-
-  printf.replace_control_chars("excused {describe(program, pair)}: {reason}") + "\n"
-}
-
-fn write_missing(program: Program, pair: Pair, route: Route, edit text: Text) {
-  proved require route.is_right(program, pair.assignment, pair.read)
-
-  text.add("missing {describe(program, pair)}\n")
-  route_text.write(program, route, edit text)
-  text.add("\n")
-}
-
+// Returns the line for a test that failed, which is printed before the next test runs.
 pub fn failure(program: Program, file: Str, test_name: Str, failure: Failure) -> Text {
   problem = match failure.problem {
     :wrong_result(actual, expected) => "expected {expected}, but got {actual}"
@@ -137,8 +50,114 @@ pub fn failure(program: Program, file: Str, test_name: Str, failure: Failure) ->
   printf.replace_control_chars("failed \"{test_name}\" at {file}:{failure.line}: {problem}") + "\n"
 }
 
+// Prints the rest of `cover`'s report, once the tests have run.
+pub fn cover(
+  program: Program,
+  audit: Audit,
+  tally: Tally,
+  style: Style,
+  edit search: Search,
+  add: fn([u8]) fails io.Error,
+) {
+  proved require identical(search.program, program) and audit.coverage.pairs.has_true_rows(program)
+  proved require every pair in audit.coverage.pairs.all { pair.has_one_variable(program) }
+
+  // Each missing pair gets a route or a draft, each excused one gets its line, and no other does.
+  claim before write_missing(_, pair, _, _) { not style.as_drafts and is_missing(audit, pair) }
+  claim before draft(_, pair) { style.as_drafts and is_missing(audit, pair) }
+  claim before excused_line(_, pair, reason) {
+    any bit, listed in audit.coverage.pairs.all {
+      listed == pair
+        and audit.standing(bit) is :excused(first)
+        and audit.excuses.get(first)?.reason == reason
+    }
+  }
+
+  claim if succeeds {
+    every bit, listed in audit.coverage.pairs.all {
+      match audit.standing(bit) {
+        :covered => true
+        :excused(_) => excused_line(pair: listed) called
+        :missing => write_missing(pair: listed) called or draft(pair: listed) called
+      }
+    }
+  }
+
+  claim if succeeds {
+    print_unpaired(program, audit.coverage.pairs, old search.is_reachable) returned _
+  }
+
+  if style.as_drafts {
+    print_drafts(program, audit, add)
+  } else {
+    print_routes(program, audit, edit search, add)
+  }
+
+  print_excused(program, audit, add)
+  print_unpaired(program, audit.coverage.pairs, search.is_reachable, add)
+  print_unneeded(audit, add)
+  add(totals(tally, audit, style))
+}
+
+spec fn is_missing(audit: Audit, pair: Pair) -> Bool {
+  any bit, listed in audit.coverage.pairs.all { listed == pair and audit.standing(bit) is :missing }
+}
+
+fn print_routes(program: Program, audit: Audit, edit search: Search, add: fn([u8]) fails io.Error) {
+  proved require identical(search.program, program)
+
+  var text = ""
+  for bit, pair in audit.coverage.pairs.all {
+    if audit.standing(bit) is not :missing { continue }
+    if search.source != pair.assignment { search.from(pair.assignment) }
+
+    text.clear()
+    write_missing(program, pair, search.route_to(pair.read), edit text)
+    add(text)
+  }
+}
+
+fn write_missing(program: Program, pair: Pair, route: Route, edit text: Text) {
+  proved require route.is_right(program, pair.assignment, pair.read)
+
+  text.add("missing {describe(program, pair)}\n")
+  route_text.write(program, route, edit text)
+  text.add("\n")
+}
+
+fn print_drafts(program: Program, audit: Audit, add: fn([u8]) fails io.Error) {
+  proved require every pair in audit.coverage.pairs.all { pair.has_one_variable(program) }
+
+  index = LineIndex.new(program)
+  for bit, pair in audit.coverage.pairs.all {
+    if audit.standing(bit) is :missing { add(draft(index, pair)) }
+  }
+}
+
+fn draft(index: LineIndex, pair: Pair) -> Text {
+  proved require pair.has_one_variable(index.program)
+
+  "# missing {describe(index.program, pair)}\n{excuses.draft(excuses.subject_of(index, pair))}\n"
+}
+
+fn print_excused(program: Program, audit: Audit, add: fn([u8]) fails io.Error) {
+  proved require every pair in audit.coverage.pairs.all { pair.has_one_variable(program) }
+
+  for bit, pair in audit.coverage.pairs.all {
+    if audit.standing(bit) is :excused(first) {
+      add(excused_line(program, pair, audit.excuses[first].reason))
+    }
+  }
+}
+
+fn excused_line(program: Program, pair: Pair, reason: Str) -> Text {
+  proved require pair.has_one_variable(program)
+
+  printf.replace_control_chars("excused {describe(program, pair)}: {reason}") + "\n"
+}
+
 // Names each excuse that's stale or needless.
-pub fn unneeded(audit: Audit, add: fn([u8]) fails io.Error) {
+fn print_unneeded(audit: Audit, add: fn([u8]) fails io.Error) {
   for at, excuse in audit.excuses {
     shown = printf.replace_control_chars(excuse.file)
     match audit.verdicts[at] {
@@ -149,12 +168,17 @@ pub fn unneeded(audit: Audit, add: fn([u8]) fails io.Error) {
   }
 }
 
-pub fn totals(test_count: Int, failed_count: Int, audit: Audit, shows_excused: Bool) -> Text {
-  tests = test_count.with_noun("test", "tests")
+fn totals(tally: Tally, audit: Audit, style: Style) -> Text {
+  tests = tally.test_count.with_noun("test", "tests")
   pairs = audit.coverage.pairs.all.size.with_noun("pair", "pairs")
-  passed = (test_count - failed_count).with_commas()
+  passed = (tally.test_count - tally.failed_count).with_commas()
   covered = audit.coverage.covered_count().with_commas()
-  excused = if shows_excused { ", {audit.excused_count().with_commas()} excused" } else { "" }
+  excused = if style.counts_excused {
+    ", {audit.excused_count().with_commas()} excused"
+  } else {
+    ""
+  }
+
   "{passed} of {tests} passed, {covered} of {pairs} covered{excused}\n"
 }
 
@@ -173,8 +197,13 @@ fn describe(program: Program, pair: Pair) -> Text {
   "{program.variables[assignment.variable].name}: line {from} -> line {to}"
 }
 
-// What has no pairs would look fully covered without these notes.
-fn notes(program: Program, pairs: Pairs, is_reachable: [Bool], add: fn([u8]) fails io.Error) {
+// Prints the `unread` lines and the two notes, without which what has no pair would look covered.
+fn print_unpaired(
+  program: Program,
+  pairs: Pairs,
+  is_reachable: [Bool],
+  add: fn([u8]) fails io.Error,
+) {
   proved require program.is_well_formed() and pairs.has_true_rows(program)
 
   // No assignment goes unmentioned, and one that has a pair or is out of reach isn't called unread.

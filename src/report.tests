@@ -11,7 +11,7 @@ fn all_routes(source: Str) -> Text {
   with_pairs(source, (assembled, table, edit finder) => {
     seen = Coverage.new(table, assembled.reads.size)
     audited = Audit.new(assembled, seen, [])
-    missing(assembled, audited, as_drafts: false, edit finder, bytes => output.extend(bytes))
+    cover(assembled, audited, Tally {}, Style {}, edit finder, bytes => output.extend(bytes))
   })
 
   output.utf8_lossy()
