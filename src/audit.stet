@@ -1,6 +1,7 @@
 // Sets the excuses against what the tests covered.
 import ./coverage { Coverage }
 import ./excuses { Excuse, Subject }
+import ./layout
 import ./line_names { LineIndex }
 import ./pairs { Pair }
 import ./program { Program }
@@ -19,7 +20,7 @@ spec fn Span.names(self, program: Program, pair: Pair) -> Bool {
     and program.reads.get(pair.read) is some(read)
     and program.variables.get(assignment.variable) is some(variable)
     and variable.name == @variable
-    and (@from is none) == (assignment.address < program.global_count)
+    and (@from is none) == layout.is_global_line(program, assignment.address)
     and if @from is some(line) { program.origins.get(assignment.address)?.line == line }
     and if @to is some(line) { program.origins.get(read.address)?.line == line }
 }
@@ -162,7 +163,7 @@ fn span_of(program: Program, pair: Pair) -> Span {
   site = program.assignments[pair.assignment]
   Span {
     variable: program.variables[site.variable].name,
-    from: if site.address < program.test_address() {
+    from: if program.is_global_line(site.address) {
       none
     } else {
       program.origins[site.address].line

@@ -1,4 +1,5 @@
 // Reads a file of excuses, and drafts new ones. README.md describes the format.
+import ./layout
 import ./line_names { LineIndex, LineName }
 import ./pairs { Pair }
 import ./program { Program }
@@ -15,7 +16,7 @@ pub spec fn Subject.names(self, program: Program, pair: Pair) -> Bool {
     and program.reads.get(pair.read) is some(read)
     and program.variables.get(assignment.variable) is some(variable)
     and variable.name == @variable
-    and (@from is :global) == (assignment.address < program.global_count)
+    and (@from is :global) == layout.is_global_line(program, assignment.address)
     and if @from is :line(name) { name.is_at(program, assignment.address) }
     and if @to is :line(name) { name.is_at(program, read.address) }
 }
@@ -93,7 +94,8 @@ pub spec fn Subject.names_only(self, program: Program, pair: Pair) -> Bool {
     if @names(program, other) {
       (own, its) = (program.assignments[pair.assignment], program.assignments[other.assignment])
       program.variables[own.variable].name == program.variables[its.variable].name
-        and (max(own.address, its.address) < program.global_count
+        and ((layout.is_global_line(program, own.address)
+            and layout.is_global_line(program, its.address))
           or program.origins[own.address].line == program.origins[its.address].line)
         and program.origins[program.reads[pair.read].address].line
           == program.origins[program.reads[other.read].address].line
@@ -108,7 +110,7 @@ pub fn subject_of(index: LineIndex, pair: Pair) -> Subject {
   site = program.assignments[pair.assignment]
   Subject {
     variable: program.variables[site.variable].name,
-    from: if site.address < program.test_address() {
+    from: if program.is_global_line(site.address) {
       :global
     } else {
       :line(index.name_of(site.address))

@@ -1,4 +1,4 @@
-// How a program's code is divided among its routines. This is only for claims.
+// How a program's code is divided among its globals and routines. This is only for claims.
 import ./program { Program }
 
 // Each routine is one run of instructions, and only a call or a return can get out of it.
@@ -26,6 +26,15 @@ pub spec fn is_right_up_to(program: Program, routine_count: Int, end: Int) -> Bo
       }
     }
 }
+
+// The code begins with an instruction for each `global` line. Claims use this and not
+// `Program.is_global_line`, so that a slip there can't change them too.
+pub spec fn is_global_line(program: Program, address: Int) -> Bool {
+  address < program.global_count
+}
+
+// The `:test` instruction comes next.
+pub spec fn is_test(program: Program, address: Int) -> Bool { address == program.global_count }
 
 pub spec fn is_in(program: Program, address: Int, routine: Int) -> Bool {
   program.origins.get(address) is some(origin) and origin.routine is some(id) and id == routine

@@ -1,5 +1,6 @@
 // Runs tests on the machine, and records each pair that they exercise.
 import ./coverage { Coverage }
+import ./layout
 import ./memory { Memory }
 import ./numbering
 import ./pairs { Pair }
@@ -103,7 +104,7 @@ fn Machine.new(program: Program, limits: Limits) -> Machine {
   claim has_only_first_values(program, result.memory)
 
   var first = Memory.new(program.global_count)
-  for instruction in program.code[..program.global_count] {
+  for instruction in program.code[..program.test_address()] {
     :move(global, :number(value)) = instruction else panic("a global starts as a number")
     first.set(global, value)
   }
@@ -121,7 +122,7 @@ spec fn has_only_first_values(program: Program, memory: Memory) -> Bool {
       cell.writer is some(writer)
         and program.assignments.get(writer) is some(site)
         and site.variable == global
-        and site.address < program.global_count
+        and layout.is_global_line(program, site.address)
         and program.code.get(site.address) is some(:move(_, :number(value)))
         and value == cell.value
     }

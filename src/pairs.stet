@@ -1,5 +1,6 @@
 // The table of every assignment and each read that it can reach. A pair's position in the table is
 // the number of its coverage bit.
+import ./layout
 import ./program { AssignmentId, Program, ReadId }
 import ./search { Search }
 
@@ -96,7 +97,7 @@ pub fn Pairs.new(program: Program, edit search: Search) -> Pairs {
 
 pub spec fn Pairs.is_unread(self, program: Program, is_reachable: [Bool], assignment: Int) -> Bool {
   program.assignments.get(assignment) is some(site)
-    and site.address >= program.global_count
+    and not layout.is_global_line(program, site.address)
     and is_reachable.get(site.address) == true
     and not @has_any_of(assignment)
 }
@@ -141,7 +142,7 @@ pub fn Pairs.unread(self, program: Program, is_reachable: [Bool]) -> List<Assign
       }
 
       address = program.assignments[assignment].address
-      if address < program.test_address() or not is_reachable[address] { continue }
+      if program.is_global_line(address) or not is_reachable[address] { continue }
       if @rows[assignment].start == @rows[assignment].end { unread.push(assignment) }
     }
   }

@@ -120,3 +120,6 @@ pub fn Program.is_global(self, variable: VariableId) -> Bool { variable < @globa
 
 // The `:test` instruction follows the globals' assignments.
 pub fn Program.test_address(self) -> Address { @global_count }
+
+// The instruction at this address comes from a `global` line.
+pub fn Program.is_global_line(self, address: Address) -> Bool { address < @test_address() }

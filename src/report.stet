@@ -3,6 +3,7 @@ import io
 import printf
 import ./audit { Audit }
 import ./excuses
+import ./layout
 import ./line_names { LineIndex }
 import ./machine { Failure }
 import ./pairs { Pair, Pairs }
@@ -209,7 +210,7 @@ fn print_unpaired(
   // No assignment goes unmentioned, and one that has a pair or is out of reach isn't called unread.
   claim if succeeds {
     every id, site in program.assignments {
-      site.address < program.global_count
+      layout.is_global_line(program, site.address)
         or pairs.has_any_of(id)
         or any unread_line(_, named) returned _ { named == id }
         or is_noted(program, site)

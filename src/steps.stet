@@ -59,5 +59,5 @@ pub spec fn goes_back(program: Program, from: Int, to: Int) -> Bool {
     and program.origins.get(from) is some(origin)
     and origin.routine is some(id)
     and ((program.code.get(to - 1) is some(:call(callee, _)) and callee == id)
-      or (to == program.global_count and program.routines.get(id)?.is_entry == true))
+      or (layout.is_test(program, to) and program.routines.get(id)?.is_entry == true))
 }
