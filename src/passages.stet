@@ -10,7 +10,7 @@ import ./layout
 import ./numbering
 import ./program { Address, Program, RoutineId, VariableId }
 import ./routes { Detour, Rank }
-import ./steps
+import ./semantics
 
 // How to get from an instruction to a return.
 type Way = unknown | blocked | by(Address, ProofOnly<Rank>) | here
@@ -67,7 +67,7 @@ pub fn Passages.avoid(edit self, program: Program, flow: Flow, variable: Variabl
   if not program.is_global(variable) { return }
   assignments = program.variables[variable].assignments.map(id => program.assignments[id].address)
   prove every address in 0..program.code.size {
-    if steps.assigns(program, address, variable) {
+    if semantics.assigns(program, address, variable) {
       any listed in assignments { listed == address }
     }
   } by {
@@ -222,7 +222,7 @@ pub fn Passages.detours(
 
   prove every detour in detours { @has_all_passed(program, detour.steps, needed) }
   prove every routine in 0..program.routines.size {
-    if variable < program.global_count and steps.can_assign(program, routine, variable) {
+    if variable < program.global_count and semantics.can_assign(program, routine, variable) {
       @is_marked(routine)
     }
   }
@@ -232,7 +232,7 @@ pub fn Passages.detours(
 
 fn Passages.stepped_over(self, program: Program, path: [Address]) -> List<RoutineId> {
   claim every routine: RoutineId {
-    if steps.passes(program, path, routine) and @is_marked(routine) { result.has(routine) }
+    if semantics.passes(program, path, routine) and @is_marked(routine) { result.has(routine) }
   }
 
   var routines = List<RoutineId>()
@@ -255,7 +255,7 @@ fn Passages.detour(self, program: Program, routine: RoutineId) -> Detour {
   var address = start, way: List<Address> = [start]
   while @ways[address] is :by(next, _) {
     invariant way.size > 0 and way[0] == start and way[way.size - 1] == address
-    invariant every i in 1..way.size { steps.goes_on(program, way[i - 1], way[i]) }
+    invariant every i in 1..way.size { semantics.goes_on(program, way[i - 1], way[i]) }
     invariant every step in way {
       @has_way(step)
         and layout.is_in(program, step, routine)

@@ -1,6 +1,6 @@
 // A way for a value to get from its assignment to a read.
 import ./program { Address, Program, RoutineId }
-import ./steps
+import ./semantics
 
 // A way from a routine's start to a return.
 pub data Detour { routine: RoutineId, steps: List<Address>, rank: ProofOnly<Rank> }
@@ -9,13 +9,13 @@ pub data Detour { routine: RoutineId, steps: List<Address>, rank: ProofOnly<Rank
 pub spec data Rank { height: Int }
 
 pub spec fn Detour.avoids(self, program: Program, variable: Int) -> Bool {
-  every step in @steps { not steps.assigns(program, step, variable) }
+  every step in @steps { not semantics.assigns(program, step, variable) }
 }
 
 pub spec fn Detour.is_allowed(self, program: Program) -> Bool {
   @steps.size > 0
     and program.routines.get(@routine)?.start == @steps[0]
-    and every i in 1..@steps.size { steps.goes_on(program, @steps[i - 1], @steps[i]) }
+    and every i in 1..@steps.size { semantics.goes_on(program, @steps[i - 1], @steps[i]) }
     and program.code.get(@steps[@steps.size - 1]) is some(:leave(_))
 }
 
@@ -27,7 +27,8 @@ pub spec fn has_detours(
   variable: Int,
 ) -> Bool {
   every routine in 0..program.routines.size {
-    if steps.passes(program, path, routine) and steps.can_assign(program, routine, variable) {
+    if semantics.passes(program, path, routine)
+        and semantics.can_assign(program, routine, variable) {
       any detour in detours { detour.routine == routine }
     }
   }
@@ -36,7 +37,9 @@ pub spec fn has_detours(
 pub spec fn never_circle(program: Program, detours: [Detour]) -> Bool {
   every outer in detours {
     every inner in detours {
-      if steps.passes(program, outer.steps, inner.routine) { inner.rank.height < outer.rank.height }
+      if semantics.passes(program, outer.steps, inner.routine) {
+        inner.rank.height < outer.rank.height
+      }
     }
   }
 }
@@ -63,7 +66,7 @@ pub spec fn Route.is_right(self, program: Program, assignment: Int, read: Int) -
 // detours, since no call can change its caller's locals.
 pub spec fn Route.avoids(self, program: Program, variable: Int) -> Bool {
   @steps.size >= 2
-    and every i in 1..@steps.size - 1 { not steps.assigns(program, @steps[i], variable) }
+    and every i in 1..@steps.size - 1 { not semantics.assigns(program, @steps[i], variable) }
     and every detour in @detours { detour.avoids(program, variable) }
     and if variable < program.global_count {
       has_detours(program, @steps, @detours, variable)
@@ -75,10 +78,11 @@ pub spec fn Route.avoids(self, program: Program, variable: Int) -> Bool {
 // once it has gone into a routine, so it can't return to the wrong caller.
 pub spec fn Route.is_allowed(self, program: Program, variable: Int) -> Bool {
   every i in 1..@steps.size {
-    steps.goes_on(program, @steps[i - 1], @steps[i])
-      or (variable < program.global_count and steps.goes_back(program, @steps[i - 1], @steps[i]))
+    semantics.goes_on(program, @steps[i - 1], @steps[i])
       or (variable < program.global_count
-        and steps.goes_in(program, @steps[i - 1], @steps[i])
+        and semantics.goes_back(program, @steps[i - 1], @steps[i]))
+      or (variable < program.global_count
+        and semantics.goes_in(program, @steps[i - 1], @steps[i])
         and every later in i..@steps.size - 1 {
           program.code.get(@steps[later]) is not some(:leave(_))
         })

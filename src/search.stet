@@ -12,7 +12,7 @@ import ./numbering
 import ./passages { Passages }
 import ./program { Address, AssignmentId, Program, ReadId, VariableId }
 import ./routes { Route }
-import ./steps
+import ./semantics
 
 // What's known about an instruction. Each `_in` field has the last round in which it was true, so
 // starting a new round clears them all, and a search costs only as much as it visits.
@@ -138,15 +138,15 @@ pub fn Search.route_to(self, read: ReadId) -> Route {
       and path.last() == @trail.steps[at].address
     invariant at != 0 or path.size >= 2
     invariant every i in 1..path.size {
-      (i == path.size - 1 and at == 0) or not steps.assigns(@program, path[i], site.variable)
+      (i == path.size - 1 and at == 0) or not semantics.assigns(@program, path[i], site.variable)
     }
 
     invariant if @trail.steps[at].is_inside { never_returns(@program, path[1..]) }
     invariant every i in 1..path.size {
-      steps.goes_on(@program, path[i], path[i - 1])
-        or (@trail.is_global and steps.goes_back(@program, path[i], path[i - 1]))
+      semantics.goes_on(@program, path[i], path[i - 1])
+        or (@trail.is_global and semantics.goes_back(@program, path[i], path[i - 1]))
         or (@trail.is_global
-          and steps.goes_in(@program, path[i], path[i - 1])
+          and semantics.goes_in(@program, path[i], path[i - 1])
           and never_returns(@program, path[1..i]))
     }
 
@@ -171,7 +171,7 @@ fn Search.switch_to(edit self, id: VariableId) {
 
   variable = @program.variables[id]
   prove every address in 0..@program.code.size {
-    if steps.assigns(@program, address, id) {
+    if semantics.assigns(@program, address, id) {
       any listed in variable.assignments {
         numbering.names(@program.assignments, listed, address, id)
       }
@@ -210,7 +210,7 @@ inline fn Search.go_on(edit self, at: Size) {
   proved require @source is not none
     and @variable is some(variable)
     and @trail.steps.get(at) is some(step)
-    and (at == 0 or not steps.assigns(@program, step.address, variable))
+    and (at == 0 or not semantics.assigns(@program, step.address, variable))
 
   edit trail = @trail
   Step { address, is_inside, .. } = trail.steps[at]

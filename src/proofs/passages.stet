@@ -9,7 +9,7 @@ pub spec fn Passages.avoids(self, program: Program, variable: Int) -> Bool {
         if @is_cause(program, address, variable) { not @is_unmarked(program, address) }
       }
         and every address in 0..program.code.size {
-          if steps.assigns(program, address, variable) { not @has_way(address) }
+          if semantics.assigns(program, address, variable) { not @has_way(address) }
         }
     } else {
       every routine in 0..@may_assign.size { not @may_assign[routine] }
@@ -28,7 +28,7 @@ spec fn Passages.is_unmarked(self, program: Program, address: Int) -> Bool {
 
 // This instruction means that its routine may assign the variable.
 spec fn Passages.is_cause(self, program: Program, address: Int, variable: Int) -> Bool {
-  steps.assigns(program, address, variable)
+  semantics.assigns(program, address, variable)
     or (program.code.get(address) is some(:call(callee, _)) and @is_marked(callee))
 }
 
@@ -50,7 +50,7 @@ spec fn Passages.has_sound_ways(self, program: Program) -> Bool {
         match way {
           :unknown | :blocked => true
           :here => program.code.get(address) is some(:leave(_))
-          :by(next, rank) => steps.goes_on(program, address, next)
+          :by(next, rank) => semantics.goes_on(program, address, next)
             and @has_way(next)
             and 0 <= height(@ways, next) <= rank.height
             and if program.code.get(address) is some(:call(callee, _)) and @is_marked(callee) {
@@ -96,7 +96,7 @@ spec fn Passages.has_all_passed(
   routines: Set<RoutineId>,
 ) -> Bool {
   every routine: RoutineId {
-    if steps.passes(program, path, routine) and @is_marked(routine) { routines.has(routine) }
+    if semantics.passes(program, path, routine) and @is_marked(routine) { routines.has(routine) }
   }
 }
 
@@ -118,7 +118,7 @@ proof fn unmarked_cannot_assign(passages: Passages, program: Program, variable: 
   decreases depth
   claim every routine: RoutineId {
     if variable < program.global_count
-        and steps.can_assign_within(program, routine, variable, depth) {
+        and semantics.can_assign_within(program, routine, variable, depth) {
       passages.is_marked(routine)
     }
   }

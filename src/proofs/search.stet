@@ -3,7 +3,7 @@ part of search
 
 spec fn Trail.is_marked_for(self, program: Program, variable: Int) -> Bool {
   @is_global == (variable < program.global_count) and every address, mark in @marks {
-    (if steps.assigns(program, address, variable) { mark.assigns_in == @variable_round })
+    (if semantics.assigns(program, address, variable) { mark.assigns_in == @variable_round })
       and if mark.reads_in == @variable_round {
         numbering.names(program.reads, mark.read, address, variable)
       }
@@ -15,15 +15,15 @@ spec fn Trail.has_sound_steps(self, program: Program, variable: Int) -> Bool {
   every i in 1..@steps.size {
     @steps[i].previous < i
       and (@steps[i].previous == 0
-        or not steps.assigns(program, @steps[@steps[i].previous].address, variable))
+        or not semantics.assigns(program, @steps[@steps[i].previous].address, variable))
       and can_follow(program, @is_global, @steps[@steps[i].previous], @steps[i])
   }
 }
 
 spec fn can_follow(program: Program, is_global: Bool, from: Step, to: Step) -> Bool {
-  (steps.goes_on(program, from.address, to.address) and to.is_inside == from.is_inside)
-    or (is_global and steps.goes_in(program, from.address, to.address) and to.is_inside)
-    or (is_global and steps.goes_back(program, from.address, to.address) and not from.is_inside)
+  (semantics.goes_on(program, from.address, to.address) and to.is_inside == from.is_inside)
+    or (is_global and semantics.goes_in(program, from.address, to.address) and to.is_inside)
+    or (is_global and semantics.goes_back(program, from.address, to.address) and not from.is_inside)
 }
 
 spec fn never_returns(program: Program, path: [Address]) -> Bool {
