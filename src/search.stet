@@ -10,7 +10,7 @@ part proofs/search
 import ./flow { Flow }
 import ./numbering
 import ./passages { Passages }
-import ./program { Address, AssignmentId, Program, ReadId, VariableId }
+import ./program { Address, AssignmentId, Program, ReadId, RoutineId, VariableId }
 import ./routes { Route }
 import ./semantics
 
@@ -159,58 +159,69 @@ pub fn Search.route_to(self, read: ReadId) -> Route {
   Route { steps: path, detours }
 }
 
+// Does the work that all the searches for one variable share.
 fn Search.switch_to(edit self, id: VariableId) {
   proved require @source is none
   claim @variable == id and @source is none and identical(@program, old @program)
 
   @variable = id
   @passages.avoid(@program, @flow, id)
-  edit trail = @trail
-  trail.is_global = @program.is_global(id)
-  trail.variable_round += 1
+  @trail.mark_sites(@program, id)
+  @trail.mark_live(@program, @flow, @passages.is_open, id)
+}
 
-  variable = @program.variables[id]
-  prove every address in 0..@program.code.size {
-    if semantics.assigns(@program, address, id) {
+// Forgets the last variable's marks, and marks this one's assignments and reads.
+fn Trail.mark_sites(edit self, program: Program, id: VariableId) {
+  proved require program.is_well_formed()
+  proved require every mark in @marks { mark.reads_in <= @variable_round }
+  claim every mark in @marks { mark.reads_in <= @variable_round }
+  claim @is_marked_for(program, id)
+
+  @is_global = program.is_global(id)
+  @variable_round += 1
+
+  variable = program.variables[id]
+  prove every address in 0..program.code.size {
+    if semantics.assigns(program, address, id) {
       any listed in variable.assignments {
-        numbering.names(@program.assignments, listed, address, id)
+        numbering.names(program.assignments, listed, address, id)
       }
     }
   } by {
-    numbering.assignment_is_listed(@program, address, id)
+    numbering.assignment_is_listed(program, address, id)
   }
 
   for assignment in variable.assignments {
-    trail.marks[@program.assignments[assignment].address].assigns_in = trail.variable_round
+    @marks[program.assignments[assignment].address].assigns_in = @variable_round
   }
 
-  var pending = List<Address>()
   for read in variable.reads {
-    address = @program.reads[read].address
-    trail.marks[address].reads_in = trail.variable_round
-    trail.marks[address].read = read
-    pending.push(address)
+    edit mark = @marks[program.reads[read].address]
+    mark.reads_in = @variable_round
+    mark.read = read
   }
+}
 
-  // Marking where the value is live keeps each search from wandering past its last read.
+// Marks where the variable is live, by going back from its reads as far as the assignments that
+// `mark_sites` marked. That keeps each search from wandering past its last read.
+fn Trail.mark_live(edit self, program: Program, flow: Flow, is_open: [Bool], id: VariableId) {
+  var pending = program.variables[id].reads.map(read => program.reads[read].address)
   while pending.pop() is some(address) {
-    if trail.marks[address].live_in == trail.variable_round { continue }
-    trail.marks[address].live_in = trail.variable_round
-    @flow.each_before(address, @passages.is_open, before => {
-      if not trail.assigns(before) { pending.push(before) }
+    if @marks[address].live_in == @variable_round { continue }
+    @marks[address].live_in = @variable_round
+    flow.each_before(address, is_open, before => {
+      if not @assigns(before) { pending.push(before) }
     })
 
-    if trail.is_global and @program.code[address] is :enter(routine) {
-      pending.extend(@flow.calls_of[routine])
+    if @is_global and program.code[address] is :enter(routine) {
+      pending.extend(flow.calls_of[routine])
     }
   }
 }
 
+// Visits each instruction that the value can get to next from this step.
 inline fn Search.go_on(edit self, at: Size) {
-  proved require @source is not none
-    and @variable is some(variable)
-    and @trail.steps.get(at) is some(step)
-    and (at == 0 or not semantics.assigns(@program, step.address, variable))
+  proved require @can_go_on(at)
 
   edit trail = @trail
   Step { address, is_inside, .. } = trail.steps[at]
@@ -219,14 +230,21 @@ inline fn Search.go_on(edit self, at: Size) {
 
   routines = @program.routines
   @flow.each_callee(address, routine => trail.visit(at, routines[routine].start, true))
-  if not is_inside and @flow.exits[address] is :leave(routine) {
-    // All of a routine's returns lead to the same places, and the first has the shortest route.
-    if trail.returned_in[routine] == trail.round { return }
-    trail.returned_in[routine] = trail.round
-    if routines[routine].is_entry { trail.visit(at, @program.test_address(), false) }
-    for call in @flow.calls_of[routine] {
-      if @is_reachable[call] { trail.visit(at, call + 1, false) }
-    }
+  if not is_inside and @flow.exits[address] is :leave(routine) { @go_back(at, routine) }
+}
+
+// Visits each place to which this step, one of the routine's returns, can take a global's value.
+inline fn Search.go_back(edit self, at: Size, routine: RoutineId) {
+  proved require @can_go_on(at) and @trail.is_global and not @trail.steps[at].is_inside
+  proved require @flow.exits.get(@trail.steps[at].address) is some(:leave(own)) and own == routine
+
+  // All of a routine's returns lead to the same places, and the first has the shortest route.
+  if @trail.returned_in[routine] == @trail.round { return }
+  @trail.returned_in[routine] = @trail.round
+
+  if @program.routines[routine].is_entry { @trail.visit(at, @program.test_address(), false) }
+  for call in @flow.calls_of[routine] {
+    if @is_reachable[call] { @trail.visit(at, call + 1, false) }
   }
 }
 

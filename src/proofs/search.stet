@@ -10,6 +10,14 @@ spec fn Trail.is_marked_for(self, program: Program, variable: Int) -> Bool {
   }
 }
 
+// A search is under way, and the value that it follows is still in the variable after this step.
+spec fn Search.can_go_on(self, at: Int) -> Bool {
+  @source is not none
+    and @variable is some(variable)
+    and @trail.steps.get(at) is some(step)
+    and (at == 0 or not semantics.assigns(@program, step.address, variable))
+}
+
 // Each step follows an earlier one, which is the first or else doesn't assign the variable.
 spec fn Trail.has_sound_steps(self, program: Program, variable: Int) -> Bool {
   every i in 1..@steps.size {
