@@ -22,8 +22,8 @@ pub type Passages {
   can_return: List<Bool>,
   ways: List<Way>,
 }
-  claim every routine, is_marked in @may_assign {
-    if is_marked {
+  claim every routine, is_assigner in @may_assign {
+    if is_assigner {
       any id in @assigners { id == routine }
     }
   }
@@ -78,7 +78,7 @@ pub fn Passages.avoid(edit self, program: Program, flow: Flow, variable: Variabl
   while pending.pop() is some(address) {
     invariant every cause in 0..program.code.size {
       if @is_cause(program, cause, variable) {
-        not @is_unmarked(program, cause) or any waiting in pending { waiting == cause }
+        not @is_in_non_assigner(program, cause) or any waiting in pending { waiting == cause }
       }
     }
 
@@ -142,13 +142,15 @@ fn Passages.search(
   }
 
   prove every address in 0..@ways.size {
-    if @is_searched(program, address) { @is_reset(program, address) }
+    if @is_in_assigner(program, address) { @is_reset(program, address) }
   }
 
   for address in blocked { @ways[address] = :blocked }
 
   prove every address in 0..@ways.size {
-    if @is_searched(program, address) { @is_reset(program, address) or @ways[address] is :blocked }
+    if @is_in_assigner(program, address) {
+      @is_reset(program, address) or @ways[address] is :blocked
+    }
   }
 
   while queue.pop_front() is some(address) {
@@ -195,7 +197,7 @@ pub fn Passages.detours(
       and every detour in result { routes.has_detours(program, detour.steps, result, variable) }
   }
 
-  proof unmarked_cannot_assign(self, program, variable, program.routines.size)
+  proof only_assigners_can_assign(self, program, variable, program.routines.size)
   var needed = Set.of(@stepped_over(program, path)), pending = needed.keys()
   var detours = List<Detour>()
   while detours.size < pending.size {
@@ -223,7 +225,7 @@ pub fn Passages.detours(
   prove every detour in detours { @has_all_passed(program, detour.steps, needed) }
   prove every routine in 0..program.routines.size {
     if variable < program.global_count and semantics.can_assign(program, routine, variable) {
-      @is_marked(routine)
+      @is_assigner(routine)
     }
   }
 
@@ -232,7 +234,7 @@ pub fn Passages.detours(
 
 fn Passages.stepped_over(self, program: Program, path: [Address]) -> List<RoutineId> {
   claim every routine: RoutineId {
-    if semantics.passes(program, path, routine) and @is_marked(routine) { result.has(routine) }
+    if semantics.passes(program, path, routine) and @is_assigner(routine) { result.has(routine) }
   }
 
   var routines = List<RoutineId>()
