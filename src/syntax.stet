@@ -6,6 +6,7 @@ pub data SyntaxError { line: Int, message: Text }
 const digits = ascii_set("0123456789")
 const name_bytes = ascii_set_where(c => c is 'a'..='z' | 'A'..='Z' | '0'..='9' | '_')
 const plain_bytes = ascii_set_where(c => c is ' '..='~' | '\t')
+const spaces_around_cr = ascii_set(" \t\r\u{c}")
 
 // One line of a file, which is consumed from left to right.
 pub type Line { pub readonly number: Int, scanner: scan.Scanner }
@@ -31,8 +32,17 @@ pub fn each_line(source: Str, handle: fn(edit Line) fails SyntaxError) {
 fn break_inside(text: Str) -> Text? {
   // Most lines are ruled out without being decoded.
   if text.bytes.skip(0, plain_bytes) == text.size { return none }
-  if text.trim().has('\r') { return "CR alone" }
+  if has_cr_inside(text) { return "CR alone" }
+  rare_break_inside(text).map(found => "U+{Int(found).hex(4).upper_ascii()}")
+}
 
+// Around a CR, the only rare break that counts as whitespace is a form feed. So a comment can't end
+// with a CR and then U+2028, though `rare_break_inside` would take both for whitespace.
+fn has_cr_inside(text: Str) -> Bool { text.trim_chars(spaces_around_cr).has('\r') }
+
+// Returns the first of the five rare breaks that's inside the line. Around one of them, all five
+// count as whitespace, so a comment may end with several.
+fn rare_break_inside(text: Str) -> Char? {
   var has_begun = false, first_break: Char? = none
   for c in text.chars {
     match c {
@@ -41,7 +51,7 @@ fn break_inside(text: Str) -> Text? {
         if has_begun { first_break = first_break else c }
       }
       else => {
-        if first_break is some(found) { return "U+{Int(found).hex(4).upper_ascii()}" }
+        if first_break is not none { return first_break }
         has_begun = true
       }
     }
