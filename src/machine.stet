@@ -34,11 +34,11 @@ type Machine {
 pub fn run(program: Program, test: Test, limits: Limits, edit coverage: Coverage) fails Failure {
   proved require numbering.is_right(program)
 
-  // Apart from settings, the memory only changes in `new`, `begin` and `step`, whose claims say
-  // how.
+  // Apart from settings, the memory only changes in `new`, `begin_call` and `step`, whose claims
+  // say how.
   claim never uses Memory.new except [Machine.new]
   claim never uses Memory.set except [Machine.new, Machine.step]
-  claim never uses Memory.enter except [Machine.begin, Machine.step]
+  claim never uses Memory.enter except [begin_call]
   claim never uses Memory.leave except [Machine.step]
 
   claim Machine.new.calls.size == 1
@@ -140,7 +140,8 @@ fn Machine.call(
   proved require numbering.is_right(program)
   claim coverage.keeps(old coverage)
 
-  @begin(program.routines[entry], arguments, resume_at: program.test_address())
+  routine = program.routines[entry]
+  @address = begin_call(edit @memory, routine, arguments, resume_at: program.test_address())
   while program.code[@address] is not :test {
     if @steps_left == 0 { fail :too_many_steps }
     @steps_left -= 1
@@ -150,12 +151,19 @@ fn Machine.call(
   @returned
 }
 
-fn Machine.begin(edit self, routine: Routine, arguments: [Int], resume_at: Address) {
-  claim @memory.is_after_enter(old @memory, routine, arguments, resume_at)
-  claim @address == routine.start + 1
+// Returns the address of the routine's first statement. It takes just the memory, since a method
+// that edits the Machine would have to copy the Machine's list of arguments at each call.
+inline fn begin_call(
+  edit memory: Memory,
+  routine: Routine,
+  arguments: [Int],
+  resume_at: Address,
+) -> Address {
+  claim memory.is_after_enter(old memory, routine, arguments, resume_at)
+  claim result == routine.start + 1
 
-  @memory.enter(routine, arguments, resume_at)
-  @address = routine.start + 1
+  memory.enter(routine, arguments, resume_at)
+  routine.start + 1
 }
 
 // Runs the instruction at `address`.
@@ -211,8 +219,7 @@ inline fn Machine.step(edit self, program: Program, edit coverage: Coverage) fai
 
       callee = program.routines[routine]
       if @memory.stack_size() + 1 + callee.local_count > @max_stack { fail :stack_full }
-      @memory.enter(callee, @arguments, resume_at: next)
-      next = callee.start + 1
+      next = begin_call(edit @memory, callee, @arguments, resume_at: next)
     }
     :receive(target) => @memory.set(target, @returned)
     :leave(operand) => {
