@@ -36,24 +36,20 @@ pub spec fn Coverage.keeps(self, earlier: Coverage) -> Bool {
 
 pub fn Coverage.covered_count(self) -> Size { @bits.count() }
 
-// Notes that a read received an assignment's value, and returns the pair's bit.
-pub inline fn Coverage.record(edit self, assignment: AssignmentId, read: ReadId) -> ignorable Size {
+// Notes that a read received an assignment's value.
+pub inline fn Coverage.record(edit self, assignment: AssignmentId, read: ReadId) {
   claim @pairs == old @pairs
-  claim result < @pairs.all.size and @pairs.all[result] == Pair { assignment, read }
-  claim every bit: Int {
-    @is_covered(bit) == ((old self).is_covered(bit) or bit == result)
-  }
 
-  // No other pair gets the credit, even one that has the same read or the same assignment.
-  claim every bit, pair in @pairs.all {
-    if pair.assignment != assignment or pair.read != read {
-      @is_covered(bit) == (old self).is_covered(bit)
+  // That pair is now covered, and no other gets the credit, even one that has the same read or the
+  // same assignment.
+  claim any own, pair in @pairs.all {
+    pair == Pair { assignment, read } and every bit: Int {
+      @is_covered(bit) == ((old self).is_covered(bit) or bit == own)
     }
   }
 
-  if @latest[read] is some(last) and last.assignment == assignment { return last.bit }
+  if @latest[read] is some(last) and last.assignment == assignment { return }
   bit = @pairs.find(Pair { assignment, read }) else panic("the search missed a pair")
   @bits.add(bit)
   @latest[read] = Latest { assignment, bit }
-  bit
 }
