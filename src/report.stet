@@ -106,6 +106,11 @@ spec fn is_missing(audit: Audit, pair: Pair) -> Bool {
 
 fn print_routes(program: Program, audit: Audit, edit search: Search, add: fn([u8]) fails io.Error) {
   proved require identical(search.program, program)
+  claim if succeeds {
+    every bit, listed in audit.coverage.pairs.all {
+      if audit.standing(bit) is :missing { write_missing(pair: listed) called }
+    }
+  }
 
   var text = ""
   for bit, pair in audit.coverage.pairs.all {
@@ -128,6 +133,11 @@ fn write_missing(program: Program, pair: Pair, route: Route, edit text: Text) {
 
 fn print_drafts(program: Program, audit: Audit, add: fn([u8]) fails io.Error) {
   proved require every pair in audit.coverage.pairs.all { pair.has_one_variable(program) }
+  claim if succeeds {
+    every bit, listed in audit.coverage.pairs.all {
+      if audit.standing(bit) is :missing { draft(pair: listed) called }
+    }
+  }
 
   index = LineIndex.new(program)
   for bit, pair in audit.coverage.pairs.all {
@@ -143,6 +153,11 @@ fn draft(index: LineIndex, pair: Pair) -> Text {
 
 fn print_excused(program: Program, audit: Audit, add: fn([u8]) fails io.Error) {
   proved require every pair in audit.coverage.pairs.all { pair.has_one_variable(program) }
+  claim if succeeds {
+    every bit, listed in audit.coverage.pairs.all {
+      if audit.standing(bit) is :excused(_) { excused_line(pair: listed) called }
+    }
+  }
 
   for bit, pair in audit.coverage.pairs.all {
     if audit.standing(bit) is :excused(first) {
