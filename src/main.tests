@@ -1,4 +1,4 @@
-// Runs the real main on a simulated machine. The tests that do so are in end_to_end/, by topic.
+// Runs the real main on a simulated machine. Most of the tests that do so are in end_to_end/.
 import server/scenarios { CommandResult, run_command, start_command }
 import ./end_to_end/samples { checkout }
 
